@@ -1,0 +1,22 @@
+# Notes
+
+## Open questions about the spec
+- **Is a part that lies wholly outside the region "cut off"?** It leaves no hole in the mesh, but
+  the user loses it all the same. It's reported.
+- **What if the region isn't a whole number of cells?** The region is kept as it was given, and the
+  last cell on each axis is narrower.
+- **Whose material is the wall of a hole?** It's the cutter's. Tag the shape after cutting it to
+  give it one material all over.
+
+## Rules that must always hold
+1. Each interior grid edge with one end inside the shape and one end outside gives exactly one
+   quad, and no other edge gives any.
+2. Every quad faces outward.
+3. Each cell that the surface crosses has exactly one vertex, and that vertex is inside the cell.
+4. Skipping empty blocks never changes the mesh.
+5. If the region cuts off my shape, I'm told. If I'm not told, the mesh has no holes.
+6. The sharp edges and corners of my shape stay sharp.
+7. Each quad has the material of the solid whose surface it's on.
+
+## Other rules that a user would notice
+- A point whose distance is exactly 0 is outside.
