@@ -1,0 +1,37 @@
+// Points, and the range of numbers that the package accepts.
+
+import vectors
+
+pub type Vec = vectors.Vec3<F64>
+
+// Distances are worked out from squares of lengths. Within these limits those are far from
+// overflowing or vanishing, so no distance is ever infinite or NaN.
+internal const max_length = 1e30
+internal const min_length = 1e-30
+
+// A number was refused, because it's NaN or isn't from `low` to `high`.
+pub data OutOfRange { name: Text, value: F64, low: F64, high: F64 }
+
+pub OutOfRange is Shown {
+  fn text(self) -> Text {
+    "{@name} has to be from {@low} to {@high}, but it's {@value}"
+  }
+}
+
+internal fn check_range(name: Str, value: F64, low: F64, high: F64) {
+  if not (low <= value <= high) { fail OutOfRange { name, value, low, high } }
+}
+
+internal fn check_length(name: Str, length: F64) {
+  check_range(name, length, min_length, max_length)
+}
+
+internal fn check_point(name: Str, point: Vec) {
+  for axis in 0..3 {
+    check_range(name, point.component(axis), -max_length, max_length)
+  }
+}
+
+internal fn length2(x: F64, y: F64) -> F64 { (x * x + y * y).sqrt() }
+
+internal fn length3(x: F64, y: F64, z: F64) -> F64 { (x * x + y * y + z * z).sqrt() }

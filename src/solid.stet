@@ -1,0 +1,117 @@
+// The solids that shapes are made from, each with its exact distance.
+
+import vectors { vec2, vec3 }
+import extra/space { Mat3 }
+import ./geometry { Vec, check_length, check_point, length2, length3 }
+
+// A cylinder has a radius and a height, and a torus has the radii of its ring and of its tube.
+pub type Form = sphere(F64) | box(Vec) | cylinder(F64, F64) | torus(F64, F64)
+
+// A form that has been placed in the world. `axes` has the directions of its own x, y and z.
+internal data Solid { form: Form, center: Vec, axes: Mat3<F64> }
+
+internal fn Solid.new(form: Form) -> Solid {
+  Solid { form, center: Vec.zero(), axes: Mat3.identity() }
+}
+
+internal fn Solid.check(self) {
+  check_point("a coordinate of a solid's center", @center)
+  match @form {
+    :sphere(radius) => check_length("a sphere's radius", radius)
+    :box(size) => for axis in 0..3 { check_length("a box's size", size.component(axis)) }
+    :cylinder(radius, height) => {
+      check_length("a cylinder's radius", radius)
+      check_length("a cylinder's height", height)
+    }
+    :torus(ring, tube) => {
+      check_length("a torus's ring radius", ring)
+      check_length("a torus's tube radius", tube)
+    }
+  }
+}
+
+internal fn Solid.rotated(self, rotation: Mat3<F64>) -> Solid {
+  Solid { ..self, center: rotation.apply(@center), axes: rotation.times(@axes) }
+}
+
+internal fn Solid.scaled(self, factor: F64) -> Solid {
+  form: Form = match @form {
+    :sphere(radius) => :sphere(radius * factor)
+    :box(size) => :box(size * factor)
+    :cylinder(radius, height) => :cylinder(radius * factor, height * factor)
+    :torus(ring, tube) => :torus(ring * factor, tube * factor)
+  }
+
+  Solid { ..self, form, center: @center * factor }
+}
+
+internal fn Solid.distance(self, point: Vec) -> F64 { @form.distance(@to_local(point).abs()) }
+
+// Returns the direction in which the distance grows. It's zero where there's none, as at the center
+// of a sphere.
+internal fn Solid.gradient(self, point: Vec) -> Vec {
+  local = @to_local(point)
+  mirrored = @form.gradient(local.abs())
+  @axes.apply(mirrored * local.map(x => if x < 0.0 { -1.0 } else { 1.0 }))
+}
+
+fn Solid.to_local(self, point: Vec) -> Vec {
+  offset = point - @center
+  vec3(along(@axes.x, offset), along(@axes.y, offset), along(@axes.z, offset))
+}
+
+fn along(axis: Vec, offset: Vec) -> F64 {
+  offset.x * axis.x + offset.y * axis.y + offset.z * axis.z
+}
+
+// Every form is its own mirror image on each axis, so `p` has no negative coordinates.
+fn Form.distance(self, p: Vec) -> F64 {
+  match self {
+    :sphere(radius) => length3(p.x, p.y, p.z) - radius
+    :box(size) => corner3(p.x - size.x * 0.5, p.y - size.y * 0.5, p.z - size.z * 0.5)
+    :cylinder(radius, height) => corner2(length2(p.x, p.y) - radius, p.z - height * 0.5)
+    :torus(ring, tube) => length2((length2(p.x, p.y) - ring).abs(), p.z) - tube
+  }
+}
+
+// These take the distances to faces that meet at right angles, and return the distance to the solid
+// behind them all.
+fn corner2(a: F64, b: F64) -> F64 {
+  deepest = max(a, b)
+  if deepest <= 0.0 { deepest } else { length2(max(a, 0.0), max(b, 0.0)) }
+}
+
+fn corner3(a: F64, b: F64, c: F64) -> F64 {
+  deepest = max(max(a, b), c)
+  if deepest <= 0.0 { deepest } else { length3(max(a, 0.0), max(b, 0.0), max(c, 0.0)) }
+}
+
+fn Form.gradient(self, p: Vec) -> Vec {
+  match self {
+    :sphere(_) => p.normalize_or_zero()
+    :box(size) => corner_gradient(p - size * 0.5)
+    :cylinder(radius, height) => {
+      faces = vec3(length2(p.x, p.y) - radius, -F64.infinity(), p.z - height * 0.5)
+      revolved(corner_gradient(faces), p)
+    }
+    :torus(ring, _) => revolved(vec3(length2(p.x, p.y) - ring, 0.0, p.z).normalize_or_zero(), p)
+  }
+}
+
+// `faces` has the distance to the face that's across each axis.
+fn corner_gradient(faces: Vec) -> Vec {
+  if faces.max(Vec.zero()).normalize() is some(outward) { return outward }
+
+  if faces.x >= faces.y and faces.x >= faces.z {
+    vec3(1.0, 0.0, 0.0)
+  } else if faces.y >= faces.z {
+    vec3(0.0, 1.0, 0.0)
+  } else {
+    vec3(0.0, 0.0, 1.0)
+  }
+}
+
+// Turns a direction in the xz plane about the z axis, into the plane of `p`.
+fn revolved(direction: Vec, p: Vec) -> Vec {
+  Vec.of(vec2(p.x, p.y).normalize_or_zero() * direction.x, direction.z)
+}
