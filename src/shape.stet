@@ -1,49 +1,140 @@
 // A shape is an expression that gives each point's distance to a surface, negative inside.
 
+part sampling
+
 import extra/space { Mat3 }
-import ./geometry { OutOfRange, Vec, check_length, check_point, check_range }
+import ./geometry { OutOfRange, Vec, check_length, check_point, check_range, length2, max_length }
 import ./solid { Form, Solid }
 
-pub type Shape { solid: Solid }
+// The expression is a flat list in postfix order, and its value is that of the last step. Nothing
+// recurses over it, so a shape can be built from any number of parts.
+pub type Shape { steps: List<Step> }
 
-// What a shape is like at one point. `gradient` is the direction in which the distance grows.
-internal data Sample { distance: F64, gradient: Vec }
+// A step that isn't a solid works on the step just before it. A join has a second operand, which is
+// `back` steps before it.
+type Step = solid(Solid) | invert | grow(F64) | hollow(F64) | join(Join)
 
-pub fn of_form(form: Form) -> Shape { checked(Solid(form)) }
+// A union whose crease is filled by a fillet of radius `blend`. Intersections and differences are
+// made from this and `invert`.
+data Join { blend: F64, back: Size }
 
-fn checked(solid: Solid) -> Shape {
-  solid.check()
-  Shape { solid }
+pub fn of_form(form: Form) -> Shape { checked([:solid(Solid(form))]) }
+
+fn checked(take steps: List<Step>) -> Shape {
+  for step in steps { step.check() }
+  Shape { steps }
+}
+
+fn Step.check(self) {
+  match self {
+    :solid(solid) => solid.check()
+    :invert => {}
+    :grow(amount) => check_range("the amount to grow by", amount, -max_length, max_length)
+    :hollow(thickness) => check_length("a shell's thickness", thickness)
+    :join(join) => if join.blend != 0.0 { check_length("a blend other than 0", join.blend) }
+  }
+}
+
+fn Shape.then(take self, step: Step) -> Shape {
+  step.check()
+  @steps.push(step)
+  self
+}
+
+fn Shape.inverted(take self) -> Shape {
+  if @steps.last() is some(:invert) { _ = @steps.pop() } else { @steps.push(:invert) }
+  self
+}
+
+fn Shape.map_solids(take self, change: fn(Solid) -> Solid) -> Shape {
+  for edit step in @steps {
+    if edit step is :solid(solid) { solid = change(solid) }
+  }
+
+  self
+}
+
+// Returns what's in either shape. A `blend` over 0 rounds off the crease where they meet, by a
+// fillet that has that radius if they meet at a right angle.
+pub fn Shape.union(take self, other: Shape, blend: F64 = 0.0) -> Shape fails OutOfRange {
+  @steps.extend(other.steps)
+  @then(:join(Join { blend, back: other.steps.size + 1 }))
+}
+
+// Returns what's in both shapes. A `blend` rounds off the edge where their surfaces meet.
+pub fn Shape.intersection(take self, take other: Shape, blend: F64 = 0.0) -> Shape
+    fails OutOfRange {
+  @difference(other.inverted(), blend)
+}
+
+// Cuts `other` out of the shape. A `blend` rounds off the edge of the cut.
+pub fn Shape.difference(take self, other: Shape, blend: F64 = 0.0) -> Shape fails OutOfRange {
+  @inverted().union(other, blend).inverted()
+}
+
+// Moves the surface outward, which rounds a solid's edges. A negative amount moves it inward.
+pub fn Shape.grown(take self, amount: F64) -> Shape fails OutOfRange { @then(:grow(amount)) }
+
+// Hollows the shape out. The outer surface stays where it is, and the wall is inside it.
+pub fn Shape.shell(take self, thickness: F64) -> Shape fails OutOfRange {
+  @then(:hollow(thickness))
+}
+
+// Gives the whole shape one material, in place of any that its parts had.
+pub fn Shape.with_material(take self, material: Int) -> Shape {
+  @map_solids(solid => Solid { ..solid, material })
 }
 
 pub fn Shape.moved(take self, offset: Vec) -> Shape fails OutOfRange {
   check_point("a coordinate of an offset", offset)
-  checked(Solid { ..@solid, center: @solid.center + offset })
+  checked(@map_solids(solid => Solid { ..solid, center: solid.center + offset }).steps)
 }
 
 // Rotates the shape about a line through the origin, counterclockwise as seen from the tip of
-// `axis`. Quarter turns about x, y and z are exact.
+// `axis`. Quarter turns about an axis such as (0, 0, 1) are exact.
 pub fn Shape.rotated(take self, axis: Vec, degrees: F64) -> Shape fails OutOfRange {
   check_length("the length of an axis", axis.length())
   check_range("an angle", degrees, -max_degrees, max_degrees)
   rotation = Mat3.from_axis_cos_sin(axis, space.direction_from_degrees(degrees))
     else panic("an axis whose length is in range can be normalized")
 
-  checked(@solid.rotated(rotation))
+  checked(@map_solids(solid => solid.rotated(rotation)).steps)
 }
 
 // This is the limit of `direction_from_degrees`.
 const max_degrees = 1e15
 
-// Scales the shape about the origin.
-pub fn Shape.scaled(take self, factor: F64) -> Shape fails OutOfRange {
+// Scales the shape about the origin, along with its blends and shells.
+pub fn Shape.scaled(self, factor: F64) -> Shape fails OutOfRange {
   check_length("a scale factor", factor)
-  checked(@solid.scaled(factor))
+  checked(@steps.map(step => step.scaled(factor)))
 }
 
-// Returns the distance from a point to the surface, which is negative inside.
-pub fn Shape.distance(self, point: Vec) -> F64 { @sample(point).distance }
+fn Step.scaled(self, factor: F64) -> Step {
+  match self {
+    :solid(solid) => :solid(solid.scaled(factor))
+    :invert => :invert
+    :grow(amount) => :grow(amount * factor)
+    :hollow(thickness) => :hollow(thickness * factor)
+    :join(join) => :join(Join { ..join, blend: join.blend * factor })
+  }
+}
 
-internal fn Shape.sample(self, point: Vec) -> Sample {
-  Sample { distance: @solid.distance(point), gradient: @solid.gradient(point) }
+// Returns a row of `count` copies, each `offset` further on than the last. They may overlap.
+pub fn Shape.repeated(self, count: Int, offset: Vec) -> Shape fails OutOfRange {
+  union_of_copies(count, i => @moved(offset * F64(i)))
+}
+
+// Returns `count` copies, spaced evenly around a line through the origin.
+pub fn Shape.repeated_around(self, count: Int, axis: Vec) -> Shape fails OutOfRange {
+  union_of_copies(count, i => @rotated(axis, 360.0 * F64(i) / F64(count)))
+}
+
+// Real copies cost more memory than folding space onto one would. But folding gives wrong
+// distances as soon as a copy is lopsided or reaches its neighbor.
+fn union_of_copies(count: Int, nth: fn(Int) -> Shape fails OutOfRange) -> Shape {
+  check_range("the number of copies", F64(count), 1.0, F64.infinity())
+  var all = nth(0)
+  for i in 1..count { all = all.union(nth(i)) }
+  all
 }

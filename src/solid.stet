@@ -8,7 +8,7 @@ import ./geometry { Vec, check_length, check_point, length2, length3 }
 pub type Form = sphere(F64) | box(Vec) | cylinder(F64, F64) | torus(F64, F64)
 
 // A form that has been placed in the world. `axes` has the directions of its own x, y and z.
-internal data Solid { form: Form, center: Vec, axes: Mat3<F64> }
+internal data Solid { form: Form, center: Vec, axes: Mat3<F64>, material: Int = 0 }
 
 internal fn Solid.new(form: Form) -> Solid {
   Solid { form, center: Vec.zero(), axes: Mat3.identity() }
