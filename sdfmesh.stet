@@ -5,10 +5,14 @@ pub module
 
 import vectors
 import ./src/geometry
+import ./src/grid
 import ./src/shape
 
 pub type Vec = geometry.Vec
 pub type Shape = shape.Shape
+pub type Region = geometry.Region
+pub type Grid = grid.Grid
+pub type Index = grid.Index
 pub type OutOfRange = geometry.OutOfRange
 
 pub fn vec(x: F64, y: F64, z: F64) -> Vec { vectors.vec3(x, y, z) }

@@ -1,8 +1,15 @@
-// Points, and the range of numbers that the package accepts.
+// Points, regions, and the range of numbers that the package accepts.
 
 import vectors
 
 pub type Vec = vectors.Vec3<F64>
+
+// A box that's lined up with the axes, including its faces.
+pub data Region { low: Vec, high: Vec }
+
+pub fn Region.has(self, point: Vec) -> Bool {
+  @low.x <= point.x <= @high.x and @low.y <= point.y <= @high.y and @low.z <= point.z <= @high.z
+}
 
 // Distances are worked out from squares of lengths. Within these limits those are far from
 // overflowing or vanishing, so no distance is ever infinite or NaN.

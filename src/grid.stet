@@ -1,0 +1,59 @@
+// The grid of cells that divides up a region.
+
+import vectors { Axis, vec3 }
+import ./geometry { Region, Vec, check_point, check_range, max_length, min_length }
+
+// Numbers a grid point along x, y and z, from 0 at the region's low corner. A cell has the index of
+// its lowest corner.
+pub type Index = [Int; 3]
+
+// The cells are cubes, except that the last one on each axis ends where the region does. `cells`
+// says how many there are along each axis.
+pub type Grid {
+  pub readonly region: Region,
+  pub readonly cell_size: F64,
+  pub readonly cells: Index,
+}
+
+// A remainder under this fraction of a cell goes to the cell before it, so that rounding doesn't
+// add a layer of slivers.
+const sliver = 1e-3
+
+// Below this fraction of a coordinate, rounding errors would be larger than a sliver.
+const finest_cell = 1e-11
+
+internal fn Grid.new(region: Region, cell_size: F64) -> Grid {
+  check_point("a coordinate of the region", region.low)
+  check_point("a coordinate of the region", region.high)
+  farthest = max(region.low.max_abs_component(), region.high.max_abs_component())
+  finest = max(farthest * finest_cell, min_length)
+  check_range("the cell size", cell_size, finest, max_length)
+
+  var cells = [0; 3]
+  for axis in 0..3 {
+    size = region.high.component(axis) - region.low.component(axis)
+    check_range("the region's size along each axis", size, min_length, 2.0 * max_length)
+    count = (size / cell_size - sliver).ceil().to_int() else panic("the cells aren't too fine")
+    cells[axis] = max(count, 1)
+  }
+
+  Grid { region, cell_size, cells }
+}
+
+// Returns where a plane of the grid meets an axis. The planes go on past the region, both ways.
+internal fn Grid.plane(self, axis: Axis, number: Int) -> F64 {
+  (low, high) = (@region.low.component(axis), @region.high.component(axis))
+  if number < @cells[axis] {
+    low + F64(number) * @cell_size
+  } else {
+    high + F64(number - @cells[axis]) * @cell_size
+  }
+}
+
+pub fn Grid.point(self, index: Index) -> Vec {
+  vec3(@plane(0, index[0]), @plane(1, index[1]), @plane(2, index[2]))
+}
+
+pub fn Grid.cell_region(self, cell: Index) -> Region {
+  Region { low: @point(cell), high: @point([cell[0] + 1, cell[1] + 1, cell[2] + 1]) }
+}
