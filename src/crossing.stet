@@ -1,7 +1,7 @@
 // Finds where the surface crosses an edge of the grid.
 
-import vectors { Axis, vec3 }
-import ./geometry { Vec }
+import vectors { Axis }
+import ./geometry { Vec, with_component }
 import ./shape { Sample, Shape }
 
 // `normal` points outward. Its length is 1, or 0 where the shape has no slope.
@@ -48,12 +48,4 @@ internal fn find(shape: Shape, start: Vec, axis: Axis, inside: End, outside: End
 
 fn crossing_at(point: Vec, sample: Sample) -> Crossing {
   Crossing { point, normal: sample.gradient.normalize_or_zero(), material: sample.material }
-}
-
-fn with_component(point: Vec, axis: Axis, value: F64) -> Vec {
-  match axis {
-    0 => vec3(value, point.y, point.z)
-    1 => vec3(point.x, value, point.z)
-    else => vec3(point.x, point.y, value)
-  }
 }

@@ -1,4 +1,5 @@
 import random
+import vectors { vec3 }
 import /sdfmesh { box, sphere }
 import /tests/generated { any_point, any_shape }
 

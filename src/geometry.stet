@@ -1,6 +1,6 @@
 // Points, regions, and the range of numbers that the package accepts.
 
-import vectors
+import vectors { Axis, vec3 }
 
 pub type Vec = vectors.Vec3<F64>
 
@@ -10,6 +10,9 @@ pub data Region { low: Vec, high: Vec }
 pub fn Region.has(self, point: Vec) -> Bool {
   @low.x <= point.x <= @high.x and @low.y <= point.y <= @high.y and @low.z <= point.z <= @high.z
 }
+
+// Returns the point of the region that's nearest to `point`.
+internal fn Region.nearest(self, point: Vec) -> Vec { @low.max(point).min(@high) }
 
 // Distances are worked out from squares of lengths. Within these limits those are far from
 // overflowing or vanishing, so no distance is ever infinite or NaN.
@@ -42,3 +45,11 @@ internal fn check_point(name: Str, point: Vec) {
 internal fn length2(x: F64, y: F64) -> F64 { (x * x + y * y).sqrt() }
 
 internal fn length3(x: F64, y: F64, z: F64) -> F64 { (x * x + y * y + z * z).sqrt() }
+
+internal fn with_component(point: Vec, axis: Axis, value: F64) -> Vec {
+  match axis {
+    0 => vec3(value, point.y, point.z)
+    1 => vec3(point.x, value, point.z)
+    else => vec3(point.x, point.y, value)
+  }
+}
