@@ -4,8 +4,10 @@
 pub module
 
 import vectors
+import ./src/contour
 import ./src/geometry
 import ./src/grid
+import ./src/mesh as meshes
 import ./src/shape
 
 pub type Vec = geometry.Vec
@@ -13,6 +15,9 @@ pub type Shape = shape.Shape
 pub type Region = geometry.Region
 pub type Grid = grid.Grid
 pub type Index = grid.Index
+pub type Mesh = meshes.Mesh
+pub type Vertex = meshes.Vertex
+pub type Quad = meshes.Quad
 pub type OutOfRange = geometry.OutOfRange
 
 pub fn vec(x: F64, y: F64, z: F64) -> Vec { vectors.vec3(x, y, z) }
@@ -31,4 +36,9 @@ pub fn cylinder(radius: F64, height: F64) -> Shape fails OutOfRange {
 // The torus circles the z axis, and `ring_radius` reaches to the middle of its tube.
 pub fn torus(ring_radius: F64, tube_radius: F64) -> Shape fails OutOfRange {
   shape.of_form(:torus(ring_radius, tube_radius))
+}
+
+// Returns the mesh of the part of a shape's surface that's in the region.
+pub fn mesh(subject: Shape, region: Region, cell_size: F64) -> Mesh fails OutOfRange {
+  contour.contour(subject, Grid(region, cell_size))
 }

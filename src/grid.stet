@@ -1,7 +1,7 @@
 // The grid of cells that divides up a region.
 
 import vectors { Axis, vec3 }
-import ./geometry { Region, Vec, check_point, check_range, max_length, min_length }
+import ./geometry { OutOfRange, Region, Vec, check_point, check_range, max_length, min_length }
 
 // Numbers a grid point along x, y and z, from 0 at the region's low corner. A cell has the index of
 // its lowest corner.
@@ -22,7 +22,7 @@ const sliver = 1e-3
 // Below this fraction of a coordinate, rounding errors would be larger than a sliver.
 const finest_cell = 1e-11
 
-internal fn Grid.new(region: Region, cell_size: F64) -> Grid {
+pub fn Grid.new(region: Region, cell_size: F64) -> Grid fails OutOfRange {
   check_point("a coordinate of the region", region.low)
   check_point("a coordinate of the region", region.high)
   farthest = max(region.low.max_abs_component(), region.high.max_abs_component())
@@ -56,4 +56,36 @@ pub fn Grid.point(self, index: Index) -> Vec {
 
 pub fn Grid.cell_region(self, cell: Index) -> Region {
   Region { low: @point(cell), high: @point([cell[0] + 1, cell[1] + 1, cell[2] + 1]) }
+}
+
+// The grid points from `low` to `high`, including both, and the cells between them.
+internal data Block { low: Index, high: Index }
+
+internal fn Grid.whole(self) -> Block { Block { low: [0, 0, 0], high: @cells } }
+
+internal fn Block.cells_along(self, axis: Axis) -> Int { @high[axis] - @low[axis] }
+
+// Halves each side that's more than `unit` cells long, at a multiple of `unit`. The pieces share
+// the grid points on the faces between them.
+internal fn Block.split(self, unit: Int) -> List<Block> {
+  var pieces: List<Block> = [self]
+  for axis in 0..3 {
+    if @cells_along(axis) <= unit { continue }
+
+    middle = @low[axis] + @cells_along(axis).ceil_div(2 * unit) * unit
+    for i in 0..pieces.size {
+      var upper = pieces[i]
+      upper.low[axis] = middle
+      pieces[i].high[axis] = middle
+      pieces.push(upper)
+    }
+  }
+
+  pieces
+}
+
+internal fn shifted(index: Index, axis: Axis, amount: Int) -> Index {
+  var moved = index
+  moved[axis] += amount
+  moved
 }

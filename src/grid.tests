@@ -1,5 +1,4 @@
 import random
-import ./geometry { OutOfRange }
 
 fn region_to(x: F64, y: F64, z: F64) -> Region { Region { low: Vec.zero(), high: vec3(x, y, z) } }
 

@@ -1,7 +1,7 @@
 // Makes random shapes for the other tests.
 
 import random { Rng }
-import sdfmesh { Shape, Vec, box, cylinder, sphere, torus, vec }
+import sdfmesh { Region, Shape, Vec, box, cylinder, sphere, torus, vec }
 
 // A shape that's mostly within 2 of the origin. Half of them use only multiples of a quarter and
 // quarter turns, so that their faces coincide with each other and with the planes of a grid.
@@ -60,4 +60,16 @@ fn Maker.solid(edit self) -> Shape {
   }
 
   turned.moved(@vector(-0.7, 0.5)).with_material(@rng.below(100))
+}
+
+// The cube that reaches this far from the origin along each axis.
+pub fn cube(reach: F64) -> Region {
+  Region { low: vec(-reach, -reach, -reach), high: vec(reach, reach, reach) }
+}
+
+// A region that often cuts off a shape from `any_shape`, and a cell size that gives it several
+// patches. Half of them have their planes at multiples of a quarter.
+pub fn any_grid(edit rng: Rng) -> (Region, F64) {
+  var maker = Maker { rng: random.new(rng.next()), is_aligned: rng.chance(0.5) }
+  (Region { low: maker.vector(-2.5, -0.5), high: maker.vector(0.5, 2.5) }, maker.number(0.15, 0.25))
 }

@@ -1,0 +1,37 @@
+// Turns a shape into a mesh, by contouring patches of the grid and joining them up.
+
+import arrays
+import ./grid { Block, Grid, Index }
+import ./mesh { Mesh, Quad, Vertex }
+import ./patch { Patch, patch_size }
+import ./shape { Shape }
+
+pub fn contour(shape: Shape, grid: Grid) -> Mesh {
+  join(grid, patches_in(shape, grid, grid.whole()))
+}
+
+fn patches_in(shape: Shape, grid: Grid, block: Block) -> List<Patch> {
+  pieces = block.split(patch_size)
+  if pieces.size == 1 { return [patch.contour(shape, grid, block)] }
+
+  pieces.flat_map(piece => patches_in(shape, grid, piece))
+}
+
+fn join(grid: Grid, patches: [Patch]) -> Mesh {
+  vertices = patches.flat_map(patch => patch.vertices)
+  var numbers = Map<Index, Int>()
+  for number, vertex in vertices { numbers[vertex.cell] = number }
+
+  var quads = List<Quad>()
+  for patch in patches {
+    for edge in patch.edges {
+      corners = arrays.map(edge.cells(), cell => {
+        numbers.get(cell) else panic("each cell around a crossed edge has a vertex")
+      })
+
+      quads.push(Quad { corners, material: edge.material })
+    }
+  }
+
+  Mesh { grid, vertices, quads }
+}

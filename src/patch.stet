@@ -1,0 +1,121 @@
+// Contours one small block of the grid, without looking at its neighbors.
+
+import vectors { Axis }
+import ./crossing { Crossing, End }
+import ./fit
+import ./grid { Block, Grid, Index, shifted }
+import ./mesh { Vertex }
+import ./shape { Shape }
+
+// A patch is at most this many cells along each side.
+internal const patch_size = 8
+
+// An interior edge whose ends differ in sign. It runs from `start` to the next point along `axis`.
+internal data Edge { start: Index, axis: Axis, starts_inside: Bool, material: Int }
+
+// A patch has the edges that start at its cells' lowest corners, so no edge is in two patches.
+internal data Patch { block: Block, vertices: List<Vertex> = [], edges: List<Edge> = [] }
+
+// A block's grid points are kept in flat tables, where a step along an axis moves by its stride.
+const side = patch_size + 1
+const strides = [1, side, side * side]
+const slots = side * side * side
+
+fn slot_of(block: Block, point: Index) -> Int {
+  ((point[2] - block.low[2]) * side + point[1] - block.low[1]) * side + point[0] - block.low[0]
+}
+
+// `places` says where in `found` each edge's crossing is, counting from 1. It's 0 if there's none.
+type Crossings { found: List<Crossing> = [], places: [[u16; 3]; slots] = [[0; 3]; slots] }
+
+internal fn contour(shape: Shape, grid: Grid, block: Block) -> Patch {
+  var distances = [0.0; slots]
+  each_point(block, point => distances[slot_of(block, point)] = shape.distance(grid.point(point)))
+
+  var patch = Patch { block }, crossings = Crossings {}
+  each_point(block, start => {
+    slot = slot_of(block, start)
+    for axis in 0..3 {
+      if start[axis] == block.high[axis] { continue }
+
+      (near, far) = (distances[slot], distances[slot + strides[axis]])
+      if (near < 0.0) == (far < 0.0) { continue }
+
+      found = find_crossing(shape, grid, start, axis, near, far)
+      crossings.found.push(found)
+      crossings.places[slot][axis] = u16(crossings.found.size)
+      if has_cell(block, start) and is_interior(start, axis) {
+        patch.edges.push(Edge { start, axis, starts_inside: near < 0.0, material: found.material })
+      }
+    }
+  })
+
+  var around = List<Crossing>()
+  each_point(block, cell => {
+    if not has_cell(block, cell) { return }
+
+    crossings.gather(slot_of(block, cell), edit around)
+    if not around.is_empty() {
+      patch.vertices.push(Vertex { position: fit.vertex(around, grid.cell_region(cell)), cell })
+    }
+  })
+
+  patch
+}
+
+inline fn each_point(block: Block, visit: fn(Index)) {
+  for z in block.low[2]..=block.high[2] {
+    for y in block.low[1]..=block.high[1] {
+      for x in block.low[0]..=block.high[0] { visit([x, y, z]) }
+    }
+  }
+}
+
+// Whether one of the block's points is the lowest corner of one of its cells.
+fn has_cell(block: Block, point: Index) -> Bool {
+  point[0] < block.high[0] and point[1] < block.high[1] and point[2] < block.high[2]
+}
+
+// Whether an edge from the lowest corner of a cell has cells on all four sides.
+fn is_interior(start: Index, axis: Axis) -> Bool {
+  start[(axis + 1) % 3] > 0 and start[(axis + 2) % 3] > 0
+}
+
+// `near` and `far` are the distances at the edge's start and at its other end.
+fn find_crossing(
+  shape: Shape,
+  grid: Grid,
+  start: Index,
+  axis: Axis,
+  near: F64,
+  far: F64,
+) -> Crossing {
+  first = End { at: grid.plane(axis, start[axis]), distance: near }
+  second = End { at: grid.plane(axis, start[axis] + 1), distance: far }
+  (inside, outside) = if near < 0.0 { (first, second) } else { (second, first) }
+  crossing.find(shape, grid.point(start), axis, inside, outside)
+}
+
+// Sets `around` to the crossings on the twelve edges of the cell whose lowest corner is at `slot`.
+fn Crossings.gather(self, slot: Int, edit around: List<Crossing>) {
+  around.clear()
+  for axis in 0..3 {
+    (u, v) = (strides[(axis + 1) % 3], strides[(axis + 2) % 3])
+    for offset in [0, u, v, u + v] {
+      place = @places[slot + offset][axis]
+      if place != 0 { around.push(@found[place - 1]) }
+    }
+  }
+}
+
+// Returns the four cells around an edge, counterclockwise as seen from its outside end.
+internal fn Edge.cells(self) -> [Index; 4] {
+  (u, v) = ((@axis + 1) % 3, (@axis + 2) % 3)
+  (behind_u, behind_v) = (shifted(@start, u, -1), shifted(@start, v, -1))
+  behind_both = shifted(behind_u, v, -1)
+  if @starts_inside {
+    [@start, behind_u, behind_both, behind_v]
+  } else {
+    [@start, behind_v, behind_both, behind_u]
+  }
+}
