@@ -1,0 +1,41 @@
+// Measures meshes for the other tests.
+
+import sdfmesh { Mesh, Quad, Vec }
+
+pub fn corners(mesh: Mesh, quad: Quad) -> List<Vec> {
+  quad.corners.map(i => mesh.vertices[i].position)
+}
+
+pub fn middle(mesh: Mesh, quad: Quad) -> Vec {
+  points = corners(mesh, quad)
+  (points[0] + points[1] + points[2] + points[3]) / 4.0
+}
+
+// The length is the quad's area.
+pub fn normal(mesh: Mesh, quad: Quad) -> Vec {
+  points = corners(mesh, quad)
+  (points[2] - points[0]).cross(points[3] - points[1]) / 2.0
+}
+
+// This is negative if the mesh is inside out.
+pub fn volume(mesh: Mesh) -> F64 {
+  var total = 0.0
+  for quad in mesh.quads { total += middle(mesh, quad).dot(normal(mesh, quad)) / 3.0 }
+  total
+}
+
+// Whether each side of a quad is matched by a side that goes the other way.
+pub fn is_closed(mesh: Mesh) -> Bool {
+  var sides = Map<(Int, Int), Int>()
+  for quad in mesh.quads {
+    for i in 0..4 {
+      sides.increment((quad.corners[i], quad.corners[(i + 1) % 4]))
+    }
+  }
+
+  sides.all((side, count) => sides.get((side.1, side.0)) == count)
+}
+
+pub fn has_vertex_at(mesh: Mesh, point: Vec, tolerance: F64) -> Bool {
+  mesh.vertices.any(vertex => (vertex.position - point).length() <= tolerance)
+}
