@@ -38,7 +38,9 @@ pub fn torus(ring_radius: F64, tube_radius: F64) -> Shape fails OutOfRange {
   shape.of_form(:torus(ring_radius, tube_radius))
 }
 
-// Returns the mesh of the part of a shape's surface that's in the region.
-pub fn mesh(subject: Shape, region: Region, cell_size: F64) -> Mesh fails OutOfRange {
-  contour.contour(subject, Grid(region, cell_size))
+// Returns the mesh of the part of a shape's surface that's in the region. Turning `skip_empty`
+// off visits every cell, which gives the same mesh far more slowly.
+pub fn mesh(subject: Shape, region: Region, cell_size: F64, skip_empty: Bool = true) -> Mesh
+    fails OutOfRange {
+  contour.contour(subject, Grid(region, cell_size), skip_empty)
 }

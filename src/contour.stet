@@ -1,21 +1,27 @@
 // Turns a shape into a mesh, by contouring patches of the grid and joining them up.
 
 import arrays
+import ./geometry { Span }
 import ./grid { Block, Grid, Index }
 import ./mesh { Mesh, Quad, Vertex }
 import ./patch { Patch, patch_size }
 import ./shape { Shape }
 
-pub fn contour(shape: Shape, grid: Grid) -> Mesh {
-  join(grid, patches_in(shape, grid, grid.whole()))
+pub fn contour(shape: Shape, grid: Grid, skip_empty: Bool) -> Mesh {
+  join(grid, patches_in(shape, grid, grid.whole(), skip_empty))
 }
 
-fn patches_in(shape: Shape, grid: Grid, block: Block) -> List<Patch> {
+// Skipping leaves the other patches in the same order, so it doesn't even renumber the vertices.
+fn patches_in(shape: Shape, grid: Grid, block: Block, skip_empty: Bool) -> List<Patch> {
+  if skip_empty and has_one_sign(shape.span(grid.block_region(block))) { return [] }
+
   pieces = block.split(patch_size)
   if pieces.size == 1 { return [patch.contour(shape, grid, block)] }
 
-  pieces.flat_map(piece => patches_in(shape, grid, piece))
+  pieces.flat_map(piece => patches_in(shape, grid, piece, skip_empty))
 }
+
+fn has_one_sign(distances: Span) -> Bool { distances.low >= 0.0 or distances.high < 0.0 }
 
 fn join(grid: Grid, patches: [Patch]) -> Mesh {
   vertices = patches.flat_map(patch => patch.vertices)

@@ -14,6 +14,15 @@ pub fn Region.has(self, point: Vec) -> Bool {
 // Returns the point of the region that's nearest to `point`.
 internal fn Region.nearest(self, point: Vec) -> Vec { @low.max(point).min(@high) }
 
+// The numbers from `low` to `high`.
+internal data Span { low: F64, high: F64 }
+
+internal fn Span.has(self, number: F64) -> Bool { @low <= number <= @high }
+
+internal fn Span.abs(self) -> Span {
+  Span { low: max(max(@low, -@high), 0.0), high: max(-@low, @high) }
+}
+
 // Distances are worked out from squares of lengths. Within these limits those are far from
 // overflowing or vanishing, so no distance is ever infinite or NaN.
 internal const max_length = 1e30

@@ -63,6 +63,10 @@ internal data Block { low: Index, high: Index }
 
 internal fn Grid.whole(self) -> Block { Block { low: [0, 0, 0], high: @cells } }
 
+internal fn Grid.block_region(self, block: Block) -> Region {
+  Region { low: @point(block.low), high: @point(block.high) }
+}
+
 internal fn Block.cells_along(self, axis: Axis) -> Int { @high[axis] - @low[axis] }
 
 // Halves each side that's more than `unit` cells long, at a multiple of `unit`. The pieces share

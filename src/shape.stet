@@ -1,9 +1,11 @@
 // A shape is an expression that gives each point's distance to a surface, negative inside.
 
-part sampling
+part sampling, bounding
 
 import extra/space { Mat3 }
-import ./geometry { OutOfRange, Vec, check_length, check_point, check_range, length2, max_length }
+import ./geometry {
+  OutOfRange, Region, Span, Vec, check_length, check_point, check_range, length2, max_length,
+}
 import ./solid { Form, Solid }
 
 // The expression is a flat list in postfix order, and its value is that of the last step. Nothing

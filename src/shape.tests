@@ -14,3 +14,33 @@ test "the gradient is the rate at which the distance changes" (seed: u32) {
   behind = shape.distance(point) - shape.distance(point - step)
   expect min((ahead - expected).abs(), (behind - expected).abs()) < 1e-10
 }
+
+// A region of any size from a few rounding errors up, with its corners and some points inside it.
+fn any_region(edit rng: random.Rng) -> (Region, List<Vec>) {
+  low = any_point(edit rng, 2.0).map(x => if rng.chance(0.5) { (x * 4.0).round() / 4.0 } else { x })
+  size = rng.choice([0.0, 1e-15, 0.01, 0.25, 0.25, 1.0, 3.0]) else panic("there are sizes")
+  region = Region { low, high: low + vec3(size, size, size) }
+  points = List.filled_by(
+    30,
+    _ => region.nearest(region.low.mix(region.high, 0.5) + any_point(edit rng, size)),
+  )
+  (region, points)
+}
+
+test "a region's limits hold exactly at each of its points" (seed: u32) {
+  var rng = random.new(seed)
+  shape = any_shape(edit rng)
+  for _ in 0..10 {
+    (region, points) = any_region(edit rng)
+    span = shape.span(region)
+    expect points.all(point => span.has(shape.distance(point)))
+  }
+}
+
+test "the limits for a single point are its distance" (seed: u32) {
+  var rng = random.new(seed)
+  shape = any_shape(edit rng)
+  point = any_point(edit rng, 2.0)
+  distance = shape.distance(point)
+  expect shape.span(Region { low: point, high: point }) == Span { low: distance, high: distance }
+}

@@ -2,7 +2,7 @@
 
 import vectors { vec2, vec3 }
 import extra/space { Mat3 }
-import ./geometry { Vec, check_length, check_point, length2, length3 }
+import ./geometry { Region, Span, Vec, check_length, check_point, length2, length3 }
 
 // A cylinder has a radius and a height, and a torus has the radii of its ring and of its tube.
 pub type Form = sphere(F64) | box(Vec) | cylinder(F64, F64) | torus(F64, F64)
@@ -84,6 +84,43 @@ fn corner2(a: F64, b: F64) -> F64 {
 fn corner3(a: F64, b: F64, c: F64) -> F64 {
   deepest = max(max(a, b), c)
   if deepest <= 0.0 { deepest } else { length3(max(a, 0.0), max(b, 0.0), max(c, 0.0)) }
+}
+
+// Returns limits on `distance` anywhere in a region. This does the same operations in the same
+// order, on the most extreme operands. Rounding never swaps the order of two results, so the limits
+// hold exactly, with no margin for error.
+internal fn Solid.span(self, region: Region) -> Span {
+  offsets = Region { low: region.low - @center, high: region.high - @center }
+  x = span_along(@axes.x, offsets).abs()
+  y = span_along(@axes.y, offsets).abs()
+  z = span_along(@axes.z, offsets).abs()
+  @form.span(vec3(x.low, y.low, z.low), vec3(x.high, y.high, z.high))
+}
+
+fn span_along(axis: Vec, offsets: Region) -> Span {
+  Span {
+    low: along(axis, corner_toward(axis, offsets.high, offsets.low)),
+    high: along(axis, corner_toward(axis, offsets.low, offsets.high)),
+  }
+}
+
+fn corner_toward(axis: Vec, if_negative: Vec, otherwise: Vec) -> Vec {
+  vec3(
+    if axis.x < 0.0 { if_negative.x } else { otherwise.x },
+    if axis.y < 0.0 { if_negative.y } else { otherwise.y },
+    if axis.z < 0.0 { if_negative.z } else { otherwise.z },
+  )
+}
+
+fn Form.span(self, near: Vec, far: Vec) -> Span {
+  match self {
+    :sphere(_) | :box(_) | :cylinder(_, _) => Span { low: @distance(near), high: @distance(far) }
+    :torus(ring, tube) => {
+      across =
+        Span { low: length2(near.x, near.y) - ring, high: length2(far.x, far.y) - ring }.abs()
+      Span { low: length2(across.low, near.z) - tube, high: length2(across.high, far.z) - tube }
+    }
+  }
 }
 
 fn Form.gradient(self, p: Vec) -> Vec {

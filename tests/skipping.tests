@@ -1,0 +1,29 @@
+import random
+import sdfmesh { mesh, sphere, vec }
+import ./generated { any_grid, any_shape, cube }
+import ./measuring { is_closed }
+
+test "skipping empty blocks changes nothing, down to the order of the vertices" (seed: u32) {
+  set_time_limit(120s)
+  var rng = random.new(seed)
+  shape = any_shape(edit rng)
+  (region, cell_size) = any_grid(edit rng)
+  quick = mesh(shape, region, cell_size)
+  slow = mesh(shape, region, cell_size, skip_empty: false)
+  expect quick.vertices == slow.vertices and quick.quads == slow.quads
+}
+
+test "a speck around one grid point isn't skipped, even at the corner of eight blocks" {
+  center = each(vec(0.0, 0.0, 0.0), vec(8.0, -16.0, 3.0), vec(-31.0, 31.0, 5.0))
+  speck = mesh(sphere(1e-9).moved(center), cube(32.0), 1.0)
+  expect speck.quads.size == 6 and is_closed(speck)
+}
+
+test "a bubble in solid material isn't skipped" {
+  expect mesh(sphere(99.0).difference(sphere(1e-9)), cube(32.0), 1.0).quads.size == 6
+}
+
+test "a small shape in a grid of 10^27 cells takes no time" {
+  expect mesh(sphere(3.5), cube(5e8), 1.0).quads.size
+    == mesh(sphere(3.5), cube(5.0), 1.0).quads.size
+}
