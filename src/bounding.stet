@@ -1,15 +1,14 @@
-// Works out limits on a shape's distance over a whole region.
+// Works out limits on a shape's distance over a whole region, and which of its parts matter there.
 
 part of shape
 
-// Returns limits that `distance` keeps to at every point of the region, rounding included.
-internal fn Shape.span(self, region: Region) -> Span {
-  spans = @spans(region)
-  spans[spans.size - 1]
-}
+// The limits of each of a shape's steps over one region.
+internal type Bounds { spans: List<Span> }
 
-// Returns the limits for each step.
-fn Shape.spans(self, region: Region) -> List<Span> {
+// Returns limits that `distance` keeps to at every point of the region, rounding included.
+internal fn Bounds.span(self) -> Span { @spans[@spans.size - 1] }
+
+internal fn Shape.bounds(self, region: Region) -> Bounds {
   var spans = List<Span>()
   for at, step in @steps {
     spans.push(match step {
@@ -21,7 +20,7 @@ fn Shape.spans(self, region: Region) -> List<Span> {
     })
   }
 
-  spans
+  Bounds { spans }
 }
 
 fn hollowed_span(span: Span, thickness: F64) -> Span {
@@ -30,4 +29,56 @@ fn hollowed_span(span: Span, thickness: F64) -> Span {
 
 fn joined_span(a: Span, b: Span, blend: F64) -> Span {
   Span { low: joined(a.low, b.low, blend), high: joined(a.high, b.high, blend) }
+}
+
+// Returns a shape that has exactly the same samples in the region that `bounds` is for, but without
+// the parts that can't affect them. So a block's cost depends only on the parts that are near it.
+internal fn Shape.pruned(self, bounds: Bounds) -> Shape {
+  ceilings = @ceilings(bounds.spans)
+
+  // `new_places` says where in the pruned shape each step's value is.
+  var pruned = Shape { steps: [] }, new_places = List.filled(@steps.size, 0)
+  for at, step in @steps {
+    if ceilings[at] is none { continue }
+
+    match step {
+      :solid(_) | :grow(_) | :hollow(_) => pruned.steps.push(step)
+      :invert => pruned = pruned.inverted()
+      :join(join) => if ceilings[at - join.back] is not none and ceilings[at - 1] is not none {
+        pruned.steps.push(:join(Join {
+          ..join,
+          back: pruned.steps.size - new_places[at - join.back],
+        }))
+      }
+    }
+
+    new_places[at] = pruned.steps.size - 1
+  }
+
+  pruned
+}
+
+// Returns a ceiling for each step: wherever the step's value is above it, something else is nearer
+// and the two are too far apart to blend. It's none for a step that's above its ceiling everywhere,
+// and for all that such a step is made of. Ceilings are handed down through nested joins, so a part
+// is compared with a whole union, in whatever order that was built.
+fn Shape.ceilings(self, spans: [Span]) -> List<F64?> {
+  var ceilings = List<F64?>.filled(@steps.size, none)
+  ceilings[@steps.size - 1] = F64.infinity()
+  for at, step in reverse @steps {
+    own = ceilings[at] else continue
+    match step {
+      :solid(_) => {}
+      :invert | :grow(_) | :hollow(_) => ceilings[at - 1] = F64.infinity()
+      :join(join) => {
+        nearer_high = min(spans[at - join.back].high, spans[at - 1].high)
+        ceiling = max(min(own, nearer_high), join.blend)
+        for operand in [at - join.back, at - 1] {
+          if spans[operand].low <= ceiling { ceilings[operand] = ceiling }
+        }
+      }
+    }
+  }
+
+  ceilings
 }

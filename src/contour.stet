@@ -13,8 +13,15 @@ pub fn contour(shape: Shape, grid: Grid, skip_empty: Bool) -> Mesh {
 
 // Skipping leaves the other patches in the same order, so it doesn't even renumber the vertices.
 fn patches_in(shape: Shape, grid: Grid, block: Block, skip_empty: Bool) -> List<Patch> {
-  if skip_empty and has_one_sign(shape.span(grid.block_region(block))) { return [] }
+  if not skip_empty { return patches_of_pieces(shape, grid, block, skip_empty) }
 
+  bounds = shape.bounds(grid.block_region(block))
+  if has_one_sign(bounds.span()) { return [] }
+
+  patches_of_pieces(shape.pruned(bounds), grid, block, skip_empty)
+}
+
+fn patches_of_pieces(shape: Shape, grid: Grid, block: Block, skip_empty: Bool) -> List<Patch> {
   pieces = block.split(patch_size)
   if pieces.size == 1 { return [patch.contour(shape, grid, block)] }
 

@@ -1,5 +1,6 @@
 import random
 import vectors { vec3 }
+import /sdfmesh { sphere }
 import /tests/generated { any_point, any_shape }
 
 test "the gradient is the rate at which the distance changes" (seed: u32) {
@@ -32,7 +33,7 @@ test "a region's limits hold exactly at each of its points" (seed: u32) {
   shape = any_shape(edit rng)
   for _ in 0..10 {
     (region, points) = any_region(edit rng)
-    span = shape.span(region)
+    span = shape.bounds(region).span()
     expect points.all(point => span.has(shape.distance(point)))
   }
 }
@@ -42,5 +43,39 @@ test "the limits for a single point are its distance" (seed: u32) {
   shape = any_shape(edit rng)
   point = any_point(edit rng, 2.0)
   distance = shape.distance(point)
-  expect shape.span(Region { low: point, high: point }) == Span { low: distance, high: distance }
+  expect shape.bounds(Region { low: point, high: point }).span()
+    == Span { low: distance, high: distance }
+}
+
+test "a pruned shape has the same samples throughout its region" (seed: u32) {
+  var rng = random.new(seed)
+  var shape = any_shape(edit rng)
+  for _ in 0..rng.below(4) {
+    blend = if rng.chance(0.5) { 0.0 } else { 0.01 + rng.float() }
+    other = any_shape(edit rng)
+    shape = if rng.chance(0.5) { shape.union(other, blend) } else { other.difference(shape, blend) }
+  }
+
+  for _ in 0..10 {
+    (region, points) = any_region(edit rng)
+    pruned = shape.pruned(shape.bounds(region))
+    expect points.all(point => pruned.sample(point) == shape.sample(point))
+  }
+}
+
+test "a long row is pruned to the copies near the region" {
+  row = sphere(0.4).repeated(1000, vec3(1.0, 0.0, 0.0))
+  region = Region { low: vec3(700.0, 0.0, 0.0), high: vec3(702.0, 0.5, 0.5) }
+  expect row.pruned(row.bounds(region)).steps.count(step => step is :solid(_)) == 5
+}
+
+test "cuts that are far from the region leave no steps behind" {
+  var block = sphere(100.0)
+  for i in 0..10 {
+    place = vec3(F64(i) * 5.0, 0.0, 0.0)
+    block = block.difference(sphere(2.0).moved(place)).union(sphere(1.0).moved(place))
+  }
+
+  region = Region { low: vec3(0.0, 99.0, 0.0), high: vec3(1.0, 101.0, 1.0) }
+  expect block.pruned(block.bounds(region)).steps.size == 1
 }
