@@ -20,3 +20,8 @@
 
 ## Other rules that a user would notice
 - A point whose distance is exactly 0 is outside.
+- Cut-offs are found at the grid's resolution. A side is reported if the grid, continued outward,
+  has a point inside the shape on that side or past it. Just touching a side isn't a cut.
+- A side is also reported if the search can't rule it out within a million blocks and 2^60 cells.
+  That takes a vast sheet thinner than a cell, or vast coinciding faces, outside the region.
+- If the region leaves over less than 0.001 of a cell, that goes to the last whole cell.

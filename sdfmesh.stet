@@ -5,6 +5,7 @@ pub module
 
 import vectors
 import ./src/contour
+import ./src/cutoff
 import ./src/geometry
 import ./src/grid
 import ./src/mesh as meshes
@@ -18,6 +19,8 @@ pub type Index = grid.Index
 pub type Mesh = meshes.Mesh
 pub type Vertex = meshes.Vertex
 pub type Quad = meshes.Quad
+pub type Side = cutoff.Side
+pub type CutOff = cutoff.CutOff
 pub type OutOfRange = geometry.OutOfRange
 
 pub fn vec(x: F64, y: F64, z: F64) -> Vec { vectors.vec3(x, y, z) }
@@ -38,9 +41,20 @@ pub fn torus(ring_radius: F64, tube_radius: F64) -> Shape fails OutOfRange {
   shape.of_form(:torus(ring_radius, tube_radius))
 }
 
-// Returns the mesh of the part of a shape's surface that's in the region. Turning `skip_empty`
-// off visits every cell, which gives the same mesh far more slowly.
-pub fn mesh(subject: Shape, region: Region, cell_size: F64, skip_empty: Bool = true) -> Mesh
+// Returns the closed mesh of a shape, or fails with CutOff if the shape doesn't fit in the region.
+pub fn mesh(subject: Shape, region: Region, cell_size: F64) -> Mesh fails OutOfRange | CutOff {
+  cells = Grid(region, cell_size)
+  sides = cutoff.cut_sides(subject, cells)
+  if not sides.is_empty() { fail CutOff { sides } }
+
+  contour.contour(subject, cells, [], true)
+}
+
+// Returns the mesh of whatever part of a shape's surface is in the region. It's left open where the
+// region cuts it, and its `cut_sides` say where that is. Turning `skip_empty` off visits every
+// cell, which gives the same mesh far more slowly.
+pub fn mesh_clipped(subject: Shape, region: Region, cell_size: F64, skip_empty: Bool = true) -> Mesh
     fails OutOfRange {
-  contour.contour(subject, Grid(region, cell_size), skip_empty)
+  cells = Grid(region, cell_size)
+  contour.contour(subject, cells, cutoff.cut_sides(subject, cells), skip_empty)
 }

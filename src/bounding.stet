@@ -31,6 +31,25 @@ fn joined_span(a: Span, b: Span, blend: F64) -> Span {
   Span { low: joined(a.low, b.low, blend), high: joined(a.high, b.high, blend) }
 }
 
+// Returns a region that has all of the shape in it, usually with a lot of room to spare.
+internal fn Shape.reach(self) -> Region {
+  var low = Vec.zero().map(_ => F64.infinity()), high = -low, margin = 0.0
+  for step in @steps {
+    match step {
+      :solid(solid) => {
+        radius = solid.outer_radius()
+        low = low.min(solid.center.map(x => x - radius))
+        high = high.max(solid.center.map(x => x + radius))
+      }
+      :grow(amount) => margin += max(amount, 0.0)
+      :join(join) => margin += join.blend
+      :invert | :hollow(_) => {}
+    }
+  }
+
+  Region { low: low.map(x => x - margin), high: high.map(x => x + margin) }
+}
+
 // Returns a shape that has exactly the same samples in the region that `bounds` is for, but without
 // the parts that can't affect them. So a block's cost depends only on the parts that are near it.
 internal fn Shape.pruned(self, bounds: Bounds) -> Shape {

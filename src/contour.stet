@@ -1,14 +1,16 @@
 // Turns a shape into a mesh, by contouring patches of the grid and joining them up.
 
 import arrays
+import ./cutoff { Side }
 import ./geometry { Span }
 import ./grid { Block, Grid, Index }
 import ./mesh { Mesh, Quad, Vertex }
 import ./patch { Patch, patch_size }
 import ./shape { Shape }
 
-pub fn contour(shape: Shape, grid: Grid, skip_empty: Bool) -> Mesh {
-  join(grid, patches_in(shape, grid, grid.whole(), skip_empty))
+pub fn contour(shape: Shape, grid: Grid, take cut_sides: List<Side>, skip_empty: Bool) -> Mesh {
+  (vertices, quads) = join(patches_in(shape, grid, grid.whole(), skip_empty))
+  Mesh { grid, vertices, quads, cut_sides }
 }
 
 // Skipping leaves the other patches in the same order, so it doesn't even renumber the vertices.
@@ -30,7 +32,7 @@ fn patches_of_pieces(shape: Shape, grid: Grid, block: Block, skip_empty: Bool) -
 
 fn has_one_sign(distances: Span) -> Bool { distances.low >= 0.0 or distances.high < 0.0 }
 
-fn join(grid: Grid, patches: [Patch]) -> Mesh {
+fn join(patches: [Patch]) -> (List<Vertex>, List<Quad>) {
   vertices = patches.flat_map(patch => patch.vertices)
   var numbers = Map<Index, Int>()
   for number, vertex in vertices { numbers[vertex.cell] = number }
@@ -46,5 +48,5 @@ fn join(grid: Grid, patches: [Patch]) -> Mesh {
     }
   }
 
-  Mesh { grid, vertices, quads }
+  (vertices, quads)
 }

@@ -45,6 +45,16 @@ internal fn Solid.scaled(self, factor: F64) -> Solid {
   Solid { ..self, form, center: @center * factor }
 }
 
+// No point of the solid is further than this from its center.
+internal fn Solid.outer_radius(self) -> F64 {
+  match @form {
+    :sphere(radius) => radius
+    :box(size) => size.length() * 0.5
+    :cylinder(radius, height) => length2(radius, height * 0.5)
+    :torus(ring, tube) => ring + tube
+  }
+}
+
 internal fn Solid.distance(self, point: Vec) -> F64 { @form.distance(@to_local(point).abs()) }
 
 // Returns the direction in which the distance grows. It's zero where there's none, as at the center

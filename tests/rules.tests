@@ -1,8 +1,9 @@
 // Checks meshes of random shapes against a plain model, which looks at every edge of the grid.
 
 import random
-import sdfmesh { Grid, Index, Mesh, Quad, Shape, Vec }
+import sdfmesh { Grid, Index, Mesh, Quad, Shape, Side, Vec }
 import ./generated { any_grid, any_shape }
+import ./measuring { is_closed }
 
 // An edge whose ends differ in sign, and those of the cells that touch it that are in the grid.
 data CrossedEdge { inside: Index, outside: Index, cells: List<Index> }
@@ -52,7 +53,7 @@ fn any_mesh(seed: u32) -> (Shape, Mesh) {
   var rng = random.new(seed)
   shape = any_shape(edit rng)
   (region, cell_size) = any_grid(edit rng)
-  (shape, sdfmesh.mesh(shape, region, cell_size))
+  (shape, sdfmesh.mesh_clipped(shape, region, cell_size))
 }
 
 // The length is twice the quad's area.
@@ -95,4 +96,39 @@ test "each crossed cell has exactly one vertex, which is inside it" (seed: u32) 
       expect low <= vertex.position.component(axis) <= high
     }
   }
+}
+
+test "a side is reported exactly if the shape has a grid point on it or past it" (seed: u32) {
+  set_time_limit(120s)
+  var rng = random.new(seed)
+  shape = any_shape(edit rng)
+  (region, _) = any_grid(edit rng)
+  mesh = sdfmesh.mesh_clipped(shape, region, 0.5)
+
+  // The generated shapes are within 7 of the origin.
+  var expected = Set<Side>()
+  for x in -14..mesh.grid.cells[0] + 14 {
+    for y in -14..mesh.grid.cells[1] + 14 {
+      for z in -14..mesh.grid.cells[2] + 14 {
+        index = [x, y, z]
+        is_within = (0 < x < mesh.grid.cells[0])
+          and (0 < y < mesh.grid.cells[1])
+          and (0 < z < mesh.grid.cells[2])
+        if is_within or shape.distance(mesh.grid.point(index)) >= 0.0 { continue }
+
+        for axis, (low, high) in [(Side.low_x, Side.high_x), (:low_y, :high_y), (:low_z, :high_z)] {
+          if index[axis] <= 0 { expected.add(low) }
+          if index[axis] >= mesh.grid.cells[axis] { expected.add(high) }
+        }
+      }
+    }
+  }
+
+  expect Set.of(mesh.cut_sides) == expected
+}
+
+test "a mesh with no cut side has no holes" (seed: u32) {
+  set_time_limit(120s)
+  (_, mesh) = any_mesh(seed)
+  expect is_closed(mesh) or not mesh.cut_sides.is_empty()
 }

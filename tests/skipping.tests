@@ -1,5 +1,5 @@
 import random
-import sdfmesh { mesh, sphere, vec }
+import sdfmesh { mesh, mesh_clipped, sphere, vec }
 import ./generated { any_grid, any_shape, cube }
 import ./measuring { is_closed }
 
@@ -8,8 +8,8 @@ test "skipping empty blocks changes nothing, down to the order of the vertices" 
   var rng = random.new(seed)
   shape = any_shape(edit rng)
   (region, cell_size) = any_grid(edit rng)
-  quick = mesh(shape, region, cell_size)
-  slow = mesh(shape, region, cell_size, skip_empty: false)
+  quick = mesh_clipped(shape, region, cell_size)
+  slow = mesh_clipped(shape, region, cell_size, skip_empty: false)
   expect quick.vertices == slow.vertices and quick.quads == slow.quads
 }
 
@@ -20,7 +20,7 @@ test "a speck around one grid point isn't skipped, even at the corner of eight b
 }
 
 test "a bubble in solid material isn't skipped" {
-  expect mesh(sphere(99.0).difference(sphere(1e-9)), cube(32.0), 1.0).quads.size == 6
+  expect mesh_clipped(sphere(99.0).difference(sphere(1e-9)), cube(32.0), 1.0).quads.size == 6
 }
 
 test "a small shape in a grid of 10^27 cells takes no time" {

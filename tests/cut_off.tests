@@ -1,0 +1,49 @@
+import sdfmesh { CutOff, Side, box, cylinder, mesh, mesh_clipped, sphere, vec }
+import ./generated { cube }
+import ./measuring { is_closed, volume }
+
+test "a shape that sticks out is refused, or else left open" {
+  rod = cylinder(0.5, 4.0)
+  expect mesh(rod, cube(1.0), 0.25) fails CutOff { sides: [:low_z, :high_z] }
+
+  tube = mesh_clipped(rod, cube(1.0), 0.25)
+  expect tube.cut_sides == [:low_z, :high_z] and not is_closed(tube)
+}
+
+test "a shape that swallows the region is reported, though it has no surface there" {
+  nothing = mesh_clipped(sphere(9.0), cube(1.0), 0.25)
+  expect nothing.quads.is_empty() and nothing.cut_sides == Side.all
+}
+
+test "a part that's wholly outside the region is reported, however far away" {
+  moon = sphere(0.5).moved(vec(0.0, -each(3.0, 1e9, 1e29), 0.0))
+  expect mesh(sphere(0.5).union(moon), cube(1.0), 0.25) fails CutOff { sides: [:low_y] }
+}
+
+test "so is a thin, wide floor below the region" {
+  floor = box(vec(1e6, 1e6, 0.3)).moved(vec(0.0, 0.0, -5.0))
+  expect mesh(floor, cube(1.0), 0.25) fails CutOff {
+    sides: [:low_x, :high_x, :low_y, :high_y, :low_z],
+  }
+}
+
+test "a fillet or a grown surface that reaches past the solids is reported" {
+  expect mesh(sphere(0.1).grown(1.0), cube(1.0), 0.25) fails CutOff { .. }
+  expect mesh(sphere(0.1).union(sphere(0.1), blend: 4.0), cube(1.0), 0.25) fails CutOff { .. }
+}
+
+test "a shape that just touches the region's faces isn't cut off" {
+  brick = mesh(box(vec(2.0, 2.0, 2.0)), cube(1.0), 0.25)
+  expect is_closed(brick) and volume(brick).is_near(8.0, 1e-6)
+  expect is_closed(mesh(sphere(1.0), cube(1.0), 0.25))
+}
+
+test "a cutter may reach outside the region" {
+  slab = box(vec(1e30, 1e30, 1.0))
+  expect is_closed(mesh(sphere(0.9).intersection(slab), cube(1.0), 0.25))
+  expect is_closed(mesh(sphere(0.9).difference(cylinder(0.3, 100.0)), cube(1.0), 0.25))
+}
+
+test "the report names the sides" {
+  expect "{CutOff { sides: [:low_x, :high_z] }}" == "the region cuts off the shape at low_x, high_z"
+}
