@@ -19,6 +19,7 @@ pub type Index = grid.Index
 pub type Mesh = meshes.Mesh
 pub type Vertex = meshes.Vertex
 pub type Quad = meshes.Quad
+pub type Triangle = meshes.Triangle
 pub type Side = cutoff.Side
 pub type CutOff = cutoff.CutOff
 pub type OutOfRange = geometry.OutOfRange
