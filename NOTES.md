@@ -1,6 +1,9 @@
 # Notes
 
 ## Open questions about the spec
+- **Which wins, a sharp edge or a vertex's cell?** A tilted edge or corner can poke through a cell
+  without taking in any of its corners. The vertices stay in their own cells, so the edge gets a
+  nick there, which shrinks with the cell size.
 - **Is a part that lies wholly outside the region "cut off"?** It leaves no hole in the mesh, but
   the user loses it all the same. It's reported.
 - **What if the region isn't a whole number of cells?** The region is kept as it was given, and the
@@ -15,7 +18,7 @@
 3. Each cell that the surface crosses has exactly one vertex, and that vertex is inside the cell.
 4. Skipping empty blocks never changes the mesh.
 5. If the region cuts off my shape, I'm told. If I'm not told, the mesh has no holes.
-6. The sharp edges and corners of my shape stay sharp.
+6. The sharp edges and corners of my shape stay sharp, as far as rule 3 allows.
 7. Each quad has the material of the solid whose surface it's on.
 
 ## Other rules that a user would notice
