@@ -2,7 +2,7 @@
 
 import vectors { Axis }
 import ./geometry { Vec, with_component }
-import ./shape { Sample, Shape }
+import ./shape { Sample, Scratch, Shape }
 
 // `normal` points outward. Its length is 1, or 0 where the shape has no slope.
 internal data Crossing { point: Vec, normal: Vec, material: Int }
@@ -20,7 +20,14 @@ const max_steps = newton_steps + 25
 
 // The edge runs along `axis`, on the line through `start`. If the surface crosses it several times,
 // this finds one of the places.
-internal fn find(shape: Shape, start: Vec, axis: Axis, inside: End, outside: End) -> Crossing {
+internal fn find(
+  shape: Shape,
+  start: Vec,
+  axis: Axis,
+  inside: End,
+  outside: End,
+  edit scratch: Scratch,
+) -> Crossing {
   require inside.distance < 0.0, outside.distance >= 0.0
 
   span = outside.at - inside.at
@@ -28,7 +35,7 @@ internal fn find(shape: Shape, start: Vec, axis: Axis, inside: End, outside: End
   var at = inside.at + span * (inside.distance / (inside.distance - outside.distance))
   loop {
     point = with_component(start, axis, at)
-    sample = shape.sample(point)
+    sample = shape.sample(point, edit scratch)
     if sample.distance < 0.0 { inner = at } else { outer = at }
 
     // A distance of 0 isn't enough to stop at. An edge may run along a face before it gets to the

@@ -8,7 +8,9 @@ fn end_at(shape: Shape, start: Vec, axis: Axis, at: F64) -> End {
 }
 
 fn between(shape: Shape, start: Vec, axis: Axis, inside: F64, outside: F64) -> Crossing {
-  find(shape, start, axis, end_at(shape, start, axis, inside), end_at(shape, start, axis, outside))
+  var scratch = Scratch()
+  (first, second) = (end_at(shape, start, axis, inside), end_at(shape, start, axis, outside))
+  find(shape, start, axis, first, second, edit scratch)
 }
 
 test "a crossing has the surface's place, normal and material" {
@@ -39,7 +41,7 @@ test "a crossing is on its edge and on the surface" (seed: u32) {
     outside = end_at(shape, start, axis, inside.at + rng.float() * 2.0 - 1.0)
     if inside.distance >= 0.0 or outside.distance < 0.0 { continue }
 
-    point = find(shape, start, axis, inside, outside).point
+    point = between(shape, start, axis, inside.at, outside.at).point
     expect with_component(point, axis, inside.at) == start
     expect min(inside.at, outside.at) <= point.component(axis) <= max(inside.at, outside.at)
     expect shape.distance(point).abs() < 1e-6

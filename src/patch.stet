@@ -5,7 +5,7 @@ import ./crossing { Crossing, End }
 import ./fit
 import ./grid { Block, Grid, Index, shifted }
 import ./mesh { Vertex }
-import ./shape { Shape }
+import ./shape { Scratch, Shape }
 
 // A patch is at most this many cells along each side.
 internal const patch_size = 8
@@ -32,7 +32,7 @@ internal fn contour(shape: Shape, grid: Grid, block: Block) -> Patch {
   var distances = [0.0; slots]
   each_point(block, point => distances[slot_of(block, point)] = shape.distance(grid.point(point)))
 
-  var patch = Patch { block }, crossings = Crossings {}
+  var patch = Patch { block }, crossings = Crossings {}, scratch = Scratch()
   each_point(block, start => {
     slot = slot_of(block, start)
     for axis in 0..3 {
@@ -41,7 +41,7 @@ internal fn contour(shape: Shape, grid: Grid, block: Block) -> Patch {
       (near, far) = (distances[slot], distances[slot + strides[axis]])
       if (near < 0.0) == (far < 0.0) { continue }
 
-      found = find_crossing(shape, grid, start, axis, near, far)
+      found = find_crossing(shape, grid, start, axis, near, far, edit scratch)
       crossings.found.push(found)
       crossings.places[slot][axis] = u16(crossings.found.size)
       if has_cell(block, start) and is_interior(start, axis) {
@@ -89,11 +89,12 @@ fn find_crossing(
   axis: Axis,
   near: F64,
   far: F64,
+  edit scratch: Scratch,
 ) -> Crossing {
   first = End { at: grid.plane(axis, start[axis]), distance: near }
   second = End { at: grid.plane(axis, start[axis] + 1), distance: far }
   (inside, outside) = if near < 0.0 { (first, second) } else { (second, first) }
-  crossing.find(shape, grid.point(start), axis, inside, outside)
+  crossing.find(shape, grid.point(start), axis, inside, outside, edit scratch)
 }
 
 // Sets `around` to the crossings on the twelve edges of the cell whose lowest corner is at `slot`.

@@ -7,50 +7,70 @@ internal data Sample { distance: F64, gradient: Vec, material: Int }
 
 // Returns the distance from a point to the surface, which is negative inside. It's exact for a
 // solid. For a combination it's 0 on the surface and has the right sign, but is an estimate.
-pub fn Shape.distance(self, point: Vec) -> F64 { @sample(point).distance }
+pub fn Shape.distance(self, point: Vec) -> F64 {
+  var values = List<F64>()
+  @evaluate(point, edit values)
+  values[values.size - 1]
+}
 
-internal fn Shape.sample(self, point: Vec) -> Sample {
-  var samples = List<Sample>()
+// Sets `values` to the value of each step.
+fn Shape.evaluate(self, point: Vec, edit values: List<F64>) {
+  values.clear()
   for at, step in @steps {
-    samples.push(match step {
-      :solid(solid) => Sample {
-        distance: solid.distance(point),
-        gradient: solid.gradient(point),
-        material: solid.material,
-      }
-      :invert => samples[at - 1].inverted()
-      :grow(amount) => Sample { ..samples[at - 1], distance: samples[at - 1].distance - amount }
-      :hollow(thickness) => samples[at - 1].hollowed(thickness)
-      :join(join) => samples[at - join.back].joined(samples[at - 1], join.blend)
+    values.push(match step {
+      :solid(solid) => solid.distance(point)
+      :invert => -values[at - 1]
+      :grow(amount) => values[at - 1] - amount
+      :hollow(thickness) => hollowed(values[at - 1], thickness)
+      :join(join) => joined(values[at - join.back], values[at - 1], join.blend)
     })
   }
-
-  samples[samples.size - 1]
 }
 
-fn Sample.inverted(self) -> Sample {
-  Sample { ..self, distance: -@distance, gradient: -@gradient }
-}
+// Space that one sample after another can work in, so that they don't allocate.
+internal type Scratch { values: List<F64> = [], pending: List<Share> = [] }
 
-fn Sample.hollowed(self, thickness: F64) -> Sample {
-  distance = hollowed(@distance, thickness)
-  Sample { ..self, distance, gradient: if distance == @distance { @gradient } else { -@gradient } }
+internal fn Scratch.new() -> Scratch { Scratch {} }
+
+// The shape's distance changes `weight` times as fast as the value of the step at `at` does. Only
+// one share at a time is the nearest, and that one decides the material.
+data Share { at: Int, weight: F64, is_nearest: Bool }
+
+// Gradients cost more than distances, and few solids count at any one point. So this works back
+// from the last step, and follows just the operands that count.
+internal fn Shape.sample(self, point: Vec, edit scratch: Scratch) -> Sample {
+  @evaluate(point, edit scratch.values)
+  values = scratch.values[..]
+  var sample = Sample { distance: values[values.size - 1], gradient: Vec.zero(), material: 0 }
+  var share = Share { at: values.size - 1, weight: 1.0, is_nearest: true }
+  loop {
+    at = share.at
+    share.at -= 1
+    match @steps[at] {
+      :solid(solid) => {
+        sample.gradient += solid.gradient(point) * share.weight
+        if share.is_nearest { sample.material = solid.material }
+        share = scratch.pending.pop() else return sample
+      }
+      :invert => share.weight = -share.weight
+      :grow(_) => {}
+      :hollow(_) => if values[at] != values[at - 1] { share.weight = -share.weight }
+      :join(join) => {
+        (first, second) = (at - join.back, at - 1)
+        (near, far) = if values[second] < values[first] { (second, first) } else { (first, second) }
+        share.at = near
+        if is_in_fillet(values[near], values[far], join.blend) {
+          (near_depth, far_depth) = (join.blend - values[near], join.blend - values[far])
+          scale = share.weight / length2(near_depth, far_depth)
+          scratch.pending.push(Share { at: far, weight: far_depth * scale, is_nearest: false })
+          share.weight = near_depth * scale
+        }
+      }
+    }
+  }
 }
 
 fn hollowed(distance: F64, thickness: F64) -> F64 { max(distance, -thickness - distance) }
-
-fn Sample.joined(self, other: Sample, blend: F64) -> Sample {
-  nearer = if other.distance < @distance { other } else { self }
-  if not is_in_fillet(@distance, other.distance, blend) { return nearer }
-
-  (own_weight, other_weight) = (blend - @distance, blend - other.distance)
-  gradient = @gradient * own_weight + other.gradient * other_weight
-  Sample {
-    distance: joined(@distance, other.distance, blend),
-    gradient: gradient / length2(own_weight, other_weight),
-    material: nearer.material,
-  }
-}
 
 fn is_in_fillet(a: F64, b: F64, blend: F64) -> Bool { blend > 0.0 and a < blend and b < blend }
 

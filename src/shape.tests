@@ -3,6 +3,11 @@ import vectors { vec3 }
 import /sdfmesh { sphere }
 import /tests/generated { any_point, any_shape }
 
+fn Shape.sample_at(self, point: Vec) -> Sample {
+  var scratch = Scratch()
+  @sample(point, edit scratch)
+}
+
 test "the gradient is the rate at which the distance changes" (seed: u32) {
   var rng = random.new(seed)
   shape = any_shape(edit rng)
@@ -10,7 +15,7 @@ test "the gradient is the rate at which the distance changes" (seed: u32) {
   step = each(vec3(1e-7, 0.0, 0.0), vec3(0.0, 1e-7, 0.0), vec3(0.0, 0.0, 1e-7))
 
   // At a crease, the gradient is that of one side.
-  expected = shape.sample(point).gradient.dot(step)
+  expected = shape.sample_at(point).gradient.dot(step)
   ahead = shape.distance(point + step) - shape.distance(point)
   behind = shape.distance(point) - shape.distance(point - step)
   expect min((ahead - expected).abs(), (behind - expected).abs()) < 1e-10
@@ -59,7 +64,7 @@ test "a pruned shape has the same samples throughout its region" (seed: u32) {
   for _ in 0..10 {
     (region, points) = any_region(edit rng)
     pruned = shape.pruned(shape.bounds(region))
-    expect points.all(point => pruned.sample(point) == shape.sample(point))
+    expect points.all(point => pruned.sample_at(point) == shape.sample_at(point))
   }
 }
 
