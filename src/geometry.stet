@@ -14,6 +14,15 @@ pub fn Region.has(self, point: Vec) -> Bool {
 // Returns the point of the region that's nearest to `point`.
 internal fn Region.nearest(self, point: Vec) -> Vec { @low.max(point).min(@high) }
 
+// Many points, with a list for each coordinate so that loops over them can be vectorized.
+internal data Points { xs: List<F64> = [], ys: List<F64> = [], zs: List<F64> = [] }
+
+internal fn Points.push(edit self, point: Vec) {
+  @xs.push(point.x)
+  @ys.push(point.y)
+  @zs.push(point.z)
+}
+
 // The numbers from `low` to `high`.
 internal data Span { low: F64, high: F64 }
 

@@ -1,8 +1,10 @@
 // Contours one small block of the grid, without looking at its neighbors.
 
+import arrays
 import vectors { Axis }
 import ./crossing { Crossing, End }
 import ./fit
+import ./geometry { Points }
 import ./grid { Block, Grid, Index, shifted }
 import ./mesh { Vertex }
 import ./shape { Scratch, Shape }
@@ -29,8 +31,7 @@ fn slot_of(block: Block, point: Index) -> Int {
 type Crossings { found: List<Crossing> = [], places: [[u16; 3]; slots] = [[0; 3]; slots] }
 
 internal fn contour(shape: Shape, grid: Grid, block: Block) -> Patch {
-  var distances = [0.0; slots]
-  each_point(block, point => distances[slot_of(block, point)] = shape.distance(grid.point(point)))
+  distances = shape.distances(points_of(grid, block))
 
   var patch = Patch { block }, crossings = Crossings {}, scratch = Scratch()
   each_point(block, start => {
@@ -61,6 +62,14 @@ internal fn contour(shape: Shape, grid: Grid, block: Block) -> Patch {
   })
 
   patch
+}
+
+// Returns a point for each slot. A block that's cut short by the region has some to spare.
+fn points_of(grid: Grid, block: Block) -> Points {
+  var points = Points {}
+  high = arrays.map(block.low, low => low + patch_size)
+  each_point(Block { ..block, high }, index => points.push(grid.point(index)))
+  points
 }
 
 inline fn each_point(block: Block, visit: fn(Index)) {

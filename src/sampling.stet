@@ -27,6 +27,38 @@ fn Shape.evaluate(self, point: Vec, edit values: List<F64>) {
   }
 }
 
+// Returns exactly what `distance` does for each point, but takes all of them through each step at
+// once. It only keeps the values that later steps still need.
+internal simd fn Shape.distances(self, points: Points) -> List<F64> {
+  var stack = List<List<F64>>()
+  for step in @steps {
+    top = stack.size - 1
+    match step {
+      :solid(solid) => stack.push(solid.distances(points))
+      :invert => for edit value in stack[top] { value = -value }
+      :grow(amount) => for edit value in stack[top] { value -= amount }
+      :hollow(thickness) => for edit value in stack[top] { value = hollowed(value, thickness) }
+      :join(join) => {
+        second = stack.remove(top)
+        join_all(edit stack[top - 1], second, join.blend)
+      }
+    }
+  }
+
+  stack.remove(0)
+}
+
+inline fn join_all(edit first: [F64], second: [F64], blend: F64) {
+  require first.size == second.size
+
+  // With the blend as a constant, the first loop has no square roots.
+  if blend == 0.0 {
+    for i in 0..first.size { first[i] = joined(first[i], second[i], 0.0) }
+  } else {
+    for i in 0..first.size { first[i] = joined(first[i], second[i], blend) }
+  }
+}
+
 // Space that one sample after another can work in, so that they don't allocate.
 internal type Scratch { values: List<F64> = [], pending: List<Share> = [] }
 
@@ -76,7 +108,7 @@ fn is_in_fillet(a: F64, b: F64, blend: F64) -> Bool { blend > 0.0 and a < blend 
 
 // The fillet is an arc of a circle. Unlike the usual polynomial blend, this never falls when an
 // operand rises, even by a rounding error.
-fn joined(a: F64, b: F64, blend: F64) -> F64 {
+inline fn joined(a: F64, b: F64, blend: F64) -> F64 {
   nearer = if b < a { b } else { a }
   if is_in_fillet(a, b, blend) {
     min(nearer, blend - length2(blend - a, blend - b))

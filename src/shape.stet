@@ -4,7 +4,8 @@ part sampling, bounding
 
 import extra/space { Mat3 }
 import ./geometry {
-  OutOfRange, Region, Span, Vec, check_length, check_point, check_range, length2, max_length,
+  OutOfRange, Points, Region, Span, Vec, check_length, check_point, check_range, length2,
+  max_length,
 }
 import ./solid { Form, Solid }
 

@@ -84,3 +84,15 @@ test "cuts that are far from the region leave no steps behind" {
   region = Region { low: vec3(0.0, 99.0, 0.0), high: vec3(1.0, 101.0, 1.0) }
   expect block.pruned(block.bounds(region)).steps.size == 1
 }
+
+test "a batch of points gets the same distances as each one alone" (seed: u32) {
+  var rng = random.new(seed)
+  shape = any_shape(edit rng)
+  (region, points) = any_region(edit rng)
+  var batch = Points {}
+  for point in points { batch.push(point) }
+
+  expected = points.map(point => shape.distance(point))
+  expect shape.distances(batch) == expected
+  expect shape.pruned(shape.bounds(region)).distances(batch) == expected
+}

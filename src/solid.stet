@@ -2,7 +2,7 @@
 
 import vectors { vec2, vec3 }
 import extra/space { Mat3 }
-import ./geometry { Region, Span, Vec, check_length, check_point, length2, length3 }
+import ./geometry { Points, Region, Span, Vec, check_length, check_point, length2, length3 }
 
 // A cylinder has a radius and a height, and a torus has the radii of its ring and of its tube.
 pub type Form = sphere(F64) | box(Vec) | cylinder(F64, F64) | torus(F64, F64)
@@ -57,6 +57,27 @@ internal fn Solid.outer_radius(self) -> F64 {
 
 internal fn Solid.distance(self, point: Vec) -> F64 { @form.distance(@to_local(point).abs()) }
 
+// Returns `distance` for each point. Each form has a loop of its own, which is then vectorized.
+internal simd fn Solid.distances(self, points: Points) -> List<F64> {
+  match @form {
+    :sphere(radius) => @distances_to(:sphere(radius), points)
+    :box(size) => @distances_to(:box(size), points)
+    :cylinder(radius, height) => @distances_to(:cylinder(radius, height), points)
+    :torus(ring, tube) => @distances_to(:torus(ring, tube), points)
+  }
+}
+
+inline fn Solid.distances_to(self, form: Form, points: Points) -> List<F64> {
+  require points.ys.size == points.xs.size, points.zs.size == points.xs.size
+
+  var distances = List.filled(points.xs.size, 0.0)
+  for i in 0..distances.size {
+    distances[i] = form.distance(@to_local(vec3(points.xs[i], points.ys[i], points.zs[i])).abs())
+  }
+
+  distances
+}
+
 // Returns the direction in which the distance grows. It's zero where there's none, as at the center
 // of a sphere.
 internal fn Solid.gradient(self, point: Vec) -> Vec {
@@ -75,7 +96,7 @@ fn along(axis: Vec, offset: Vec) -> F64 {
 }
 
 // Every form is its own mirror image on each axis, so `p` has no negative coordinates.
-fn Form.distance(self, p: Vec) -> F64 {
+inline fn Form.distance(self, p: Vec) -> F64 {
   match self {
     :sphere(radius) => length3(p.x, p.y, p.z) - radius
     :box(size) => corner3(p.x - size.x * 0.5, p.y - size.y * 0.5, p.z - size.z * 0.5)
@@ -86,12 +107,12 @@ fn Form.distance(self, p: Vec) -> F64 {
 
 // These take the distances to faces that meet at right angles, and return the distance to the solid
 // behind them all.
-fn corner2(a: F64, b: F64) -> F64 {
+inline fn corner2(a: F64, b: F64) -> F64 {
   deepest = max(a, b)
   if deepest <= 0.0 { deepest } else { length2(max(a, 0.0), max(b, 0.0)) }
 }
 
-fn corner3(a: F64, b: F64, c: F64) -> F64 {
+inline fn corner3(a: F64, b: F64, c: F64) -> F64 {
   deepest = max(max(a, b), c)
   if deepest <= 0.0 { deepest } else { length3(max(a, 0.0), max(b, 0.0), max(c, 0.0)) }
 }
