@@ -1,16 +1,18 @@
 // Turns a shape into a mesh, by contouring patches of the grid and joining them up.
 
 import arrays
+import parallel
 import ./cutoff { Side }
 import ./geometry { Span }
 import ./grid { Block, Grid, Index }
-import ./mesh { Mesh, Quad, Vertex }
-import ./patch { Patch, patch_size }
+import ./mesh { Mesh, Quad }
+import ./patch { Edge, Patch, patch_size }
 import ./shape { Shape }
 
 pub fn contour(shape: Shape, grid: Grid, take cut_sides: List<Side>, skip_empty: Bool) -> Mesh {
-  (vertices, quads) = join(patches_in(shape, grid, grid.whole(), skip_empty))
-  Mesh { grid, vertices, quads, cut_sides }
+  patches = patches_in(shape, grid, grid.whole(), skip_empty)
+  quads = quads_of(patches)
+  Mesh { grid, vertices: patches.flat_map(patch => patch.vertices), quads, cut_sides }
 }
 
 // Skipping leaves the other patches in the same order, so it doesn't even renumber the vertices.
@@ -25,28 +27,45 @@ fn patches_in(shape: Shape, grid: Grid, block: Block, skip_empty: Bool) -> List<
 
 fn patches_of_pieces(shape: Shape, grid: Grid, block: Block, skip_empty: Bool) -> List<Patch> {
   pieces = block.split(patch_size)
-  if pieces.size == 1 { return [patch.contour(shape, grid, block)] }
+  if pieces.size > 1 {
+    return chained(parallel.map(pieces, piece => patches_in(shape, grid, piece, skip_empty)))
+  }
 
-  pieces.flat_map(piece => patches_in(shape, grid, piece, skip_empty))
+  found = patch.contour(shape, grid, block)
+  if found.vertices.is_empty() { [] } else { [found] }
+}
+
+// Unlike `flatten`, this moves the patches and doesn't copy them.
+fn chained(take lists: List<List<Patch>>) -> List<Patch> {
+  var all = List<Patch>()
+  for list in take lists { all.append(list) }
+  all
 }
 
 fn has_one_sign(distances: Span) -> Bool { distances.low >= 0.0 or distances.high < 0.0 }
 
-fn join(patches: [Patch]) -> (List<Vertex>, List<Quad>) {
-  vertices = patches.flat_map(patch => patch.vertices)
-  var numbers = Map<Index, Int>()
-  for number, vertex in vertices { numbers[vertex.cell] = number }
+// Where a patch is in the list, and where its vertices start in the mesh.
+data Entry { place: Size, first_vertex: Int }
 
-  var quads = List<Quad>()
-  for patch in patches {
-    for edge in patch.edges {
-      corners = arrays.map(edge.cells(), cell => {
-        numbers.get(cell) else panic("each cell around a crossed edge has a vertex")
-      })
-
-      quads.push(Quad { corners, material: edge.material })
-    }
+fn quads_of(patches: [Patch]) -> List<Quad> {
+  var entries = Map<Index, Entry>(), first_vertex = 0
+  for place, patch in patches {
+    entries[patch.block.low] = Entry { place, first_vertex }
+    first_vertex += patch.vertices.size
   }
 
-  (vertices, quads)
+  parallel.map(patches, patch => patch.edges.map(edge => quad_of(edge, patches, entries))).flatten()
+}
+
+fn quad_of(edge: Edge, patches: [Patch], entries: Map<Index, Entry>) -> Quad {
+  corners = arrays.map(edge.cells(), cell => {
+    find_vertex(cell, patches, entries) else panic("each cell around a crossed edge has a vertex")
+  })
+
+  Quad { corners, material: edge.material }
+}
+
+fn find_vertex(cell: Index, patches: [Patch], entries: Map<Index, Entry>) -> Int? {
+  entry = try entries.get(patch.corner_of(cell))
+  entry.first_vertex + try patches[entry.place].find_vertex(cell)
 }

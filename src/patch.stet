@@ -16,7 +16,22 @@ internal const patch_size = 8
 internal data Edge { start: Index, axis: Axis, starts_inside: Bool, material: Int }
 
 // A patch has the edges that start at its cells' lowest corners, so no edge is in two patches.
-internal data Patch { block: Block, vertices: List<Vertex> = [], edges: List<Edge> = [] }
+// `places` says where in `vertices` each slot's vertex is, counting from 1.
+internal type Patch {
+  internal readonly block: Block,
+  internal readonly vertices: List<Vertex> = [],
+  internal readonly edges: List<Edge> = [],
+  places: List<u16> = List.filled(slots, 0),
+}
+
+// Returns the lowest corner of the patch that has a cell.
+internal fn corner_of(cell: Index) -> Index { arrays.map(cell, at => at - at % patch_size) }
+
+// Returns where in `vertices` the vertex of one of the patch's cells is, if it has one.
+internal fn Patch.find_vertex(self, cell: Index) -> Int? {
+  place = @places[slot_of(@block, cell)]
+  if place == 0 { none } else { Int(place) - 1 }
+}
 
 // A block's grid points are kept in flat tables, where a step along an axis moves by its stride.
 const side = patch_size + 1
@@ -58,6 +73,7 @@ internal fn contour(shape: Shape, grid: Grid, block: Block) -> Patch {
     crossings.gather(slot_of(block, cell), edit around)
     if not around.is_empty() {
       patch.vertices.push(Vertex { position: fit.vertex(around, grid.cell_region(cell)), cell })
+      patch.places[slot_of(block, cell)] = u16(patch.vertices.size)
     }
   })
 
