@@ -44,6 +44,8 @@ pub fn torus(ring_radius: F64, tube_radius: F64) -> Shape fails OutOfRange {
 
 // Returns the closed mesh of a shape, or fails with CutOff if the shape doesn't fit in the region.
 pub fn mesh(subject: Shape, region: Region, cell_size: F64) -> Mesh fails OutOfRange | CutOff {
+  claim if succeeds { meshes.are_in_their_cells(result.vertices, result.grid) }
+
   cells = Grid(region, cell_size)
   sides = cutoff.cut_sides(subject, cells)
   if not sides.is_empty() { fail CutOff { sides } }
@@ -56,6 +58,8 @@ pub fn mesh(subject: Shape, region: Region, cell_size: F64) -> Mesh fails OutOfR
 // cell, which gives the same mesh far more slowly.
 pub fn mesh_clipped(subject: Shape, region: Region, cell_size: F64, skip_empty: Bool = true) -> Mesh
     fails OutOfRange {
+  claim if succeeds { meshes.are_in_their_cells(result.vertices, result.grid) }
+
   cells = Grid(region, cell_size)
   contour.contour(subject, cells, cutoff.cut_sides(subject, cells), skip_empty)
 }

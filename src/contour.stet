@@ -5,11 +5,13 @@ import parallel
 import ./cutoff { Side }
 import ./geometry { Span }
 import ./grid { Block, Grid, Index }
-import ./mesh { Mesh, Quad }
+import ./mesh { Mesh, Quad, are_in_their_cells }
 import ./patch { Edge, Patch, patch_size }
 import ./shape { Shape }
 
 pub fn contour(shape: Shape, grid: Grid, take cut_sides: List<Side>, skip_empty: Bool) -> Mesh {
+  claim identical(result.grid, grid) and are_in_their_cells(result.vertices, grid)
+
   patches = patches_in(shape, grid, grid.whole(), skip_empty)
   quads = quads_of(patches)
   Mesh { grid, vertices: patches.flat_map(patch => patch.vertices), quads, cut_sides }
@@ -17,6 +19,9 @@ pub fn contour(shape: Shape, grid: Grid, take cut_sides: List<Side>, skip_empty:
 
 // Skipping leaves the other patches in the same order, so it doesn't even renumber the vertices.
 fn patches_in(shape: Shape, grid: Grid, block: Block, skip_empty: Bool) -> List<Patch> {
+  claim every patch in result { are_in_their_cells(patch.vertices, grid) }
+
+  // allow(may-not-terminate): each level halves the block, so there are under 40 of them.
   if not skip_empty { return patches_of_pieces(shape, grid, block, skip_empty) }
 
   bounds = shape.bounds(grid.block_region(block))
@@ -26,20 +31,28 @@ fn patches_in(shape: Shape, grid: Grid, block: Block, skip_empty: Bool) -> List<
 }
 
 fn patches_of_pieces(shape: Shape, grid: Grid, block: Block, skip_empty: Bool) -> List<Patch> {
+  claim every patch in result { are_in_their_cells(patch.vertices, grid) }
+
   pieces = block.split(patch_size)
   if pieces.size > 1 {
-    return chained(parallel.map(pieces, piece => patches_in(shape, grid, piece, skip_empty)))
+    lists = parallel.map(pieces, piece => patches_in(shape, grid, piece, skip_empty))
+    prove every list in lists {
+      every patch in list { are_in_their_cells(patch.vertices, grid) }
+    }
+
+    // Unlike `flatten`, this moves the patches and doesn't copy them.
+    var all = List<Patch>()
+    for list in take lists {
+      invariant every patch in all { are_in_their_cells(patch.vertices, grid) }
+
+      all.append(list)
+    }
+
+    return all
   }
 
   found = patch.contour(shape, grid, block)
   if found.vertices.is_empty() { [] } else { [found] }
-}
-
-// Unlike `flatten`, this moves the patches and doesn't copy them.
-fn chained(take lists: List<List<Patch>>) -> List<Patch> {
-  var all = List<Patch>()
-  for list in take lists { all.append(list) }
-  all
 }
 
 fn has_one_sign(distances: Span) -> Bool { distances.low >= 0.0 or distances.high < 0.0 }

@@ -91,6 +91,8 @@ fn is_clear(shape: Shape, grid: Grid, block: Block, edit blocks_left: Size) -> B
 
   nearby = shape.pruned(bounds)
   (lower, upper) = halves(block)
+
+  // allow(may-not-terminate): each call halves one of three sides, so it's under 200 calls deep.
   is_clear(nearby, grid, lower, edit blocks_left)
     and is_clear(nearby, grid, upper, edit blocks_left)
 }

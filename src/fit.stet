@@ -15,6 +15,8 @@ const passes = 4
 internal fn vertex(crossings: [Crossing], cell: Region) -> Vec {
   require not crossings.is_empty()
 
+  claim if cell.has(cell.low) { cell.has(result) }
+
   var total = Vec.zero()
   for crossing in crossings { total += crossing.point - cell.low }
   mean = cell.low + total / F64(crossings.size)
@@ -47,6 +49,9 @@ type Pins = [F64?; 3]
 // Just clamping the lowest point would pull it off a sharp edge that passes through the cell. The
 // best point is on one of the walls that the lowest point is beyond, so this tries each of those.
 fn Bowl.lowest_within(self, limits: Region, pins: Pins) -> Vec {
+  claim terminates
+  decreases Int(pins[0] is none) + Int(pins[1] is none) + Int(pins[2] is none)
+
   lowest = @lowest(pins)
   var best = limits.nearest(lowest)
   for axis in 0..3 {

@@ -12,7 +12,11 @@ pub fn Region.has(self, point: Vec) -> Bool {
 }
 
 // Returns the point of the region that's nearest to `point`.
-internal fn Region.nearest(self, point: Vec) -> Vec { @low.max(point).min(@high) }
+internal fn Region.nearest(self, point: Vec) -> Vec {
+  claim if @has(@low) { @has(result) }
+
+  @low.max(point).min(@high)
+}
 
 // Many points, with a list for each coordinate so that loops over them can be vectorized.
 internal data Points { xs: List<F64> = [], ys: List<F64> = [], zs: List<F64> = [] }

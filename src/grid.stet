@@ -14,6 +14,16 @@ pub type Grid {
   pub readonly cell_size: F64,
   pub readonly cells: Index,
 }
+  where 0.0 < cell_size <= max_length and every axis in 0..3 {
+    fits(region.low.component(axis), region.high.component(axis), cells[axis], cell_size)
+  }
+
+// Whether a row of cells that begins at `low` has its last cell begin by `high`.
+fn fits(low: F64, high: F64, cells: Int, cell_size: F64) -> Bool {
+  -max_length <= low <= high <= max_length
+    and cells >= 1
+    and low + F64(cells - 1) * cell_size <= high
+}
 
 // A remainder under this fraction of a cell goes to the cell before it, so that rounding doesn't
 // add a layer of slivers.
@@ -55,7 +65,11 @@ pub fn Grid.point(self, index: Index) -> Vec {
 }
 
 pub fn Grid.cell_region(self, cell: Index) -> Region {
-  Region { low: @point(cell), high: @point([cell[0] + 1, cell[1] + 1, cell[2] + 1]) }
+  claim result.has(result.low)
+
+  next = [cell[0] + 1, cell[1] + 1, cell[2] + 1]
+  proof points_are_in_order(self, cell, next)
+  Region { low: @point(cell), high: @point(next) }
 }
 
 // The grid points from `low` to `high`, including both, and the cells between them.
@@ -92,4 +106,45 @@ internal fn shifted(index: Index, axis: Axis, amount: Int) -> Index {
   var moved = index
   moved[axis] += amount
   moved
+}
+
+internal proof fn points_are_in_order(grid: Grid, a: Index, b: Index) {
+  require a[0] <= b[0], a[1] <= b[1], a[2] <= b[2]
+
+  claim grid.point(a).x <= grid.point(b).x
+  claim grid.point(a).y <= grid.point(b).y
+  claim grid.point(a).z <= grid.point(b).z
+
+  planes_are_in_order(grid, 0, a[0], b[0])
+  planes_are_in_order(grid, 1, a[1], b[1])
+  planes_are_in_order(grid, 2, a[2], b[2])
+}
+
+proof fn planes_are_in_order(grid: Grid, axis: Axis, a: Int, b: Int) {
+  require Int.min_value() <= a <= b <= Int.max_value()
+
+  claim grid.plane(axis, a) <= grid.plane(axis, b)
+
+  (low, high, cells) =
+    (grid.region.low.component(axis), grid.region.high.component(axis), grid.cells[axis])
+  prove fits(low, high, cells, grid.cell_size)
+  if b < cells {
+    steps_are_in_order(low, grid.cell_size, a, b)
+  } else if a >= cells {
+    steps_are_in_order(high, grid.cell_size, a - cells, b - cells)
+  } else {
+    steps_are_in_order(low, grid.cell_size, a, cells - 1)
+    steps_are_in_order(high, grid.cell_size, 0, b - cells)
+  }
+}
+
+proof fn steps_are_in_order(start: F64, step: F64, a: Int, b: Int) {
+  require -max_length <= start <= max_length, 0.0 < step <= max_length
+  require Int.min_value() <= a <= b <= Int.max_value()
+
+  claim start + F64(a) * step <= start + F64(b) * step
+  claim if a == 0 { start <= start + F64(b) * step }
+
+  prove F64(a) <= F64(b)
+  prove F64(a) * step <= F64(b) * step
 }

@@ -8,6 +8,10 @@ import ./grid { Grid, Index }
 // `position` is inside `grid.cell_region(cell)`, or on one of its walls.
 pub data Vertex { position: Vec, cell: Index }
 
+pub spec fn are_in_their_cells(vertices: [Vertex], grid: Grid) -> Bool {
+  every vertex in vertices { grid.cell_region(vertex.cell).has(vertex.position) }
+}
+
 // `corners` are places in the mesh's `vertices`. They go counterclockwise as seen from outside.
 pub data Quad { corners: [Int; 4], material: Int }
 pub data Triangle { corners: [Int; 3], material: Int }

@@ -6,7 +6,7 @@ import ./crossing { Crossing, End }
 import ./fit
 import ./geometry { Points }
 import ./grid { Block, Grid, Index, shifted }
-import ./mesh { Vertex }
+import ./mesh { Vertex, are_in_their_cells }
 import ./shape { Scratch, Shape }
 
 // A patch is at most this many cells along each side.
@@ -46,6 +46,8 @@ fn slot_of(block: Block, point: Index) -> Int {
 type Crossings { found: List<Crossing> = [], places: [[u16; 3]; slots] = [[0; 3]; slots] }
 
 internal fn contour(shape: Shape, grid: Grid, block: Block) -> Patch {
+  claim are_in_their_cells(result.vertices, grid)
+
   distances = shape.distances(points_of(grid, block))
 
   var patch = Patch { block }, crossings = Crossings {}, scratch = Scratch()
@@ -68,6 +70,8 @@ internal fn contour(shape: Shape, grid: Grid, block: Block) -> Patch {
 
   var around = List<Crossing>()
   each_point(block, cell => {
+    invariant are_in_their_cells(patch.vertices, grid)
+
     if not has_cell(block, cell) { return }
 
     crossings.gather(slot_of(block, cell), edit around)
@@ -136,6 +140,12 @@ fn Crossings.gather(self, slot: Int, edit around: List<Crossing>) {
 
 // Returns the four cells around an edge, counterclockwise as seen from its outside end.
 internal fn Edge.cells(self) -> [Index; 4] {
+  claim every cell in result { touches(cell, self) }
+  claim every i in 0..4 {
+    turn(result[i], result[(i + 1) % 4], result[(i + 2) % 4], @axis)
+      == if @starts_inside { 1 } else { -1 }
+  }
+
   (u, v) = ((@axis + 1) % 3, (@axis + 2) % 3)
   (behind_u, behind_v) = (shifted(@start, u, -1), shifted(@start, v, -1))
   behind_both = shifted(behind_u, v, -1)
@@ -143,5 +153,21 @@ internal fn Edge.cells(self) -> [Index; 4] {
     [@start, behind_u, behind_both, behind_v]
   } else {
     [@start, behind_v, behind_both, behind_u]
+  }
+}
+
+// Whether both ends of an edge are corners of a cell.
+spec fn touches(cell: Index, edge: Edge) -> Bool {
+  cell[edge.axis] == edge.start[edge.axis]
+    and every axis in 0..3 { 0 <= edge.start[axis] - cell[axis] <= 1 }
+}
+
+// One component of the cross product (b - a) × (c - b). It's positive if the path turns
+// counterclockwise, as seen from the positive end of the axis.
+spec fn turn(a: Index, b: Index, c: Index, axis: Axis) -> Int {
+  match axis {
+    0 => (b[1] - a[1]) * (c[2] - b[2]) - (b[2] - a[2]) * (c[1] - b[1])
+    1 => (b[2] - a[2]) * (c[0] - b[0]) - (b[0] - a[0]) * (c[2] - b[2])
+    else => (b[0] - a[0]) * (c[1] - b[1]) - (b[1] - a[1]) * (c[0] - b[0])
   }
 }
