@@ -30,7 +30,8 @@ internal fn Points.push(edit self, point: Vec) {
 // The numbers from `low` to `high`.
 internal data Span { low: F64, high: F64 }
 
-internal fn Span.has(self, number: F64) -> Bool { @low <= number <= @high }
+// Whether a number is neither below the span nor above it.
+internal spec fn Span.admits(self, number: F64) -> Bool { not (number < @low or number > @high) }
 
 internal fn Span.abs(self) -> Span {
   Span { low: max(max(@low, -@high), 0.0), high: max(-@low, @high) }

@@ -39,7 +39,7 @@ test "a region's limits hold exactly at each of its points" (seed: u32) {
   for _ in 0..10 {
     (region, points) = any_region(edit rng)
     span = shape.bounds(region).span()
-    expect points.all(point => span.has(shape.distance(point)))
+    expect points.all(point => span.low <= shape.distance(point) <= span.high)
   }
 }
 

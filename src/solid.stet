@@ -1,8 +1,11 @@
 // The solids that shapes are made from, each with its exact distance.
 
+part solid_proofs
+
 import vectors { vec2, vec3 }
 import extra/space { Mat3 }
 import ./geometry { Points, Region, Span, Vec, check_length, check_point, length2, length3 }
+import ./rounding { at_most, length2_keeps_order, length3_keeps_order, sums_keep_order }
 
 // A cylinder has a radius and a height, and a torus has the radii of its ring and of its tube.
 pub type Form = sphere(F64) | box(Vec) | cylinder(F64, F64) | torus(F64, F64)

@@ -1,0 +1,141 @@
+// Proves that a solid's distance keeps to its limits for a region.
+
+part of solid
+
+internal proof fn solid_keeps_to_span(solid: Solid, region: Region, point: Vec) {
+  require region.has(point)
+
+  claim solid.span(region).admits(solid.distance(point))
+
+  offset = point - solid.center
+  offsets = Region { low: region.low - solid.center, high: region.high - solid.center }
+  prove is_at_most(offsets.low, offset) and is_at_most(offset, offsets.high)
+  along_keeps_to_span(solid.axes.x, offsets, offset)
+  along_keeps_to_span(solid.axes.y, offsets, offset)
+  along_keeps_to_span(solid.axes.z, offsets, offset)
+
+  x = span_along(solid.axes.x, offsets).abs()
+  y = span_along(solid.axes.y, offsets).abs()
+  z = span_along(solid.axes.z, offsets).abs()
+  (near, far) = (vec3(x.low, y.low, z.low), vec3(x.high, y.high, z.high))
+  form_keeps_to_span(solid.form, near, solid.to_local(point).abs(), far)
+}
+
+spec fn is_at_most(a: Vec, b: Vec) -> Bool {
+  at_most(a.x, b.x) and at_most(a.y, b.y) and at_most(a.z, b.z)
+}
+
+spec fn is_mirrored(p: Vec) -> Bool {
+  at_most(0.0, p.x) and at_most(0.0, p.y) and at_most(0.0, p.z)
+}
+
+proof fn along_keeps_to_span(axis: Vec, offsets: Region, offset: Vec) {
+  require is_at_most(offsets.low, offset), is_at_most(offset, offsets.high)
+
+  claim span_along(axis, offsets).abs().admits(along(axis, offset).abs())
+  claim at_most(0.0, span_along(axis, offsets).abs().low)
+    and at_most(0.0, along(axis, offset).abs())
+
+  along_keeps_order(axis, corner_toward(axis, offsets.high, offsets.low), offset)
+  along_keeps_order(axis, offset, corner_toward(axis, offsets.low, offsets.high))
+  abs_keeps_to_span(span_along(axis, offsets), along(axis, offset))
+}
+
+proof fn abs_keeps_to_span(span: Span, number: F64) {
+  require span.admits(number)
+
+  claim span.abs().admits(number.abs())
+    and at_most(0.0, span.abs().low)
+    and at_most(0.0, number.abs())
+}
+
+spec fn is_behind(a: F64, b: F64, direction: F64) -> Bool {
+  if direction < 0.0 { at_most(b, a) } else { at_most(a, b) }
+}
+
+proof fn along_keeps_order(axis: Vec, a: Vec, b: Vec) {
+  require is_behind(a.x, b.x, axis.x), is_behind(a.y, b.y, axis.y), is_behind(a.z, b.z, axis.z)
+
+  claim at_most(along(axis, a), along(axis, b))
+
+  (p, q) = (a * axis, b * axis)
+  prove is_at_most(p, q)
+  sums_keep_order(p.x, p.y, q.x, q.y)
+  sums_keep_order(p.x + p.y, p.z, q.x + q.y, q.z)
+}
+
+proof fn form_keeps_to_span(form: Form, near: Vec, p: Vec, far: Vec) {
+  require is_mirrored(near), is_mirrored(p), is_at_most(near, p), is_at_most(p, far)
+
+  claim form.span(near, far).admits(form.distance(p))
+
+  if form is :torus(ring, tube) {
+    torus_keeps_to_span(ring, tube, near, p, far)
+  } else {
+    convex_form_keeps_order(form, near, p)
+    convex_form_keeps_order(form, p, far)
+  }
+}
+
+proof fn torus_keeps_to_span(ring: F64, tube: F64, near: Vec, p: Vec, far: Vec) {
+  require is_mirrored(near), is_mirrored(p), is_at_most(near, p), is_at_most(p, far)
+
+  claim Form.torus(ring, tube).span(near, far).admits(Form.torus(ring, tube).distance(p))
+
+  ring_keeps_order(near.x, near.y, p.x, p.y, ring)
+  ring_keeps_order(p.x, p.y, far.x, far.y, ring)
+  across = Span { low: length2(near.x, near.y) - ring, high: length2(far.x, far.y) - ring }
+  own = length2(p.x, p.y) - ring
+  abs_keeps_to_span(across, own)
+  ring_keeps_order(across.abs().low, near.z, own.abs(), p.z, tube)
+  ring_keeps_order(own.abs(), p.z, across.abs().high, far.z, tube)
+}
+
+proof fn ring_keeps_order(x: F64, y: F64, big_x: F64, big_y: F64, radius: F64) {
+  require at_most(0.0, x), at_most(x, big_x), at_most(0.0, y), at_most(y, big_y)
+
+  claim at_most(length2(x, y) - radius, length2(big_x, big_y) - radius)
+
+  length2_keeps_order(x, y, big_x, big_y)
+}
+
+proof fn convex_form_keeps_order(form: Form, p: Vec, q: Vec) {
+  require form is not :torus(_, _), is_mirrored(p), is_at_most(p, q)
+
+  claim at_most(form.distance(p), form.distance(q))
+
+  if form is :sphere(_) { length3_keeps_order(p.x, p.y, p.z, q.x, q.y, q.z) }
+  if form is :box(size) { corner3_keeps_order(p - size * 0.5, q - size * 0.5) }
+  if form is :cylinder(radius, height) {
+    ring_keeps_order(p.x, p.y, q.x, q.y, radius)
+    corner2_keeps_order(
+      length2(p.x, p.y) - radius,
+      p.z - height * 0.5,
+      length2(q.x, q.y) - radius,
+      q.z - height * 0.5,
+    )
+  }
+}
+
+proof fn corner2_keeps_order(a: F64, b: F64, big_a: F64, big_b: F64) {
+  require at_most(a, big_a), at_most(b, big_b)
+
+  claim at_most(corner2(a, b), corner2(big_a, big_b))
+
+  length2_keeps_order(max(a, 0.0), max(b, 0.0), max(big_a, 0.0), max(big_b, 0.0))
+}
+
+proof fn corner3_keeps_order(p: Vec, q: Vec) {
+  require is_at_most(p, q)
+
+  claim at_most(corner3(p.x, p.y, p.z), corner3(q.x, q.y, q.z))
+
+  length3_keeps_order(
+    max(p.x, 0.0),
+    max(p.y, 0.0),
+    max(p.z, 0.0),
+    max(q.x, 0.0),
+    max(q.y, 0.0),
+    max(q.z, 0.0),
+  )
+}
