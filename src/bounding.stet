@@ -2,15 +2,20 @@
 
 part of shape
 
-// The limits of each of a shape's steps over one region.
-internal type Bounds { spans: List<Span> }
-
-// Returns limits that `distance` keeps to at every point of the region, rounding included.
-internal fn Bounds.span(self) -> Span { @spans[@spans.size - 1] }
+// A shape's distance keeps to `span` throughout some region, rounding included. `spans` has such
+// limits for each of its steps.
+internal type Bounds { internal readonly span: Span, spans: List<Span> }
 
 internal fn Shape.bounds(self, region: Region) -> Bounds {
+  claim every point: Vec {
+    if region.has(point) { result.span.admits(@value(point)) }
+  }
+
   var spans = List<Span>()
   for at, step in @steps {
+    invariant spans.size == at
+    invariant every i in 0..at { identical(spans[i], span_of(@steps, i, region)) }
+
     spans.push(match step {
       :solid(solid) => solid.span(region)
       :invert => Span { low: -spans[at - 1].high, high: -spans[at - 1].low }
@@ -20,7 +25,15 @@ internal fn Shape.bounds(self, region: Region) -> Bounds {
     })
   }
 
-  Bounds { spans }
+  prove every point: Vec {
+    if region.has(point) {
+      span_of(@steps, @steps.size - 1, region).admits(@value(point))
+    }
+  } by {
+    if region.has(point) { step_keeps_to_span(@steps, @steps.size - 1, region, point) }
+  }
+
+  Bounds { span: spans[spans.size - 1], spans }
 }
 
 fn hollowed_span(span: Span, thickness: F64) -> Span {

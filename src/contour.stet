@@ -3,8 +3,7 @@
 import arrays
 import parallel
 import ./cutoff { Side }
-import ./geometry { Span }
-import ./grid { Block, Grid, Index }
+import ./grid { Block, Grid, Index, block_region_has_point }
 import ./mesh { Mesh, Quad, are_in_their_cells }
 import ./patch { Edge, Patch, patch_size }
 import ./shape { Shape }
@@ -24,10 +23,8 @@ fn patches_in(shape: Shape, grid: Grid, block: Block, skip_empty: Bool) -> List<
   // allow(may-not-terminate): each level halves the block, so there are under 40 of them.
   if not skip_empty { return patches_of_pieces(shape, grid, block, skip_empty) }
 
-  bounds = shape.bounds(grid.block_region(block))
-  if has_one_sign(bounds.span()) { return [] }
-
-  patches_of_pieces(shape.pruned(bounds), grid, block, skip_empty)
+  nearby = narrowed(shape, grid, block) else return []
+  patches_of_pieces(nearby, grid, block, skip_empty)
 }
 
 fn patches_of_pieces(shape: Shape, grid: Grid, block: Block, skip_empty: Bool) -> List<Patch> {
@@ -55,7 +52,27 @@ fn patches_of_pieces(shape: Shape, grid: Grid, block: Block, skip_empty: Bool) -
   if found.vertices.is_empty() { [] } else { [found] }
 }
 
-fn has_one_sign(distances: Span) -> Bool { distances.low >= 0.0 or distances.high < 0.0 }
+// Returns what matters of the shape in a block, or none if the block can be skipped.
+fn narrowed(shape: Shape, grid: Grid, block: Block) -> Shape? {
+  // A block that's skipped has no point inside the shape, or else has none outside it.
+  claim if result is none {
+    (every at: Index {
+      if block.has(at) { not (shape.value(grid.point(at)) < 0.0) }
+    })
+      or every at: Index {
+        if block.has(at) { not (shape.value(grid.point(at)) >= 0.0) }
+      }
+  }
+
+  prove every at: Index {
+    if block.has(at) { grid.block_region(block).has(grid.point(at)) }
+  } by {
+    if block.has(at) { block_region_has_point(grid, block, at) }
+  }
+
+  bounds = shape.bounds(grid.block_region(block))
+  if bounds.span.low >= 0.0 or bounds.span.high < 0.0 { none } else { shape.pruned(bounds) }
+}
 
 // Where a patch is in the list, and where its vertices start in the mesh.
 data Entry { place: Size, first_vertex: Int }

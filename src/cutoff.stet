@@ -48,7 +48,7 @@ fn is_cut(shape: Shape, grid: Grid, reach: Region, side: Side, block_limit: Size
   if not is_clear(shape, grid, block, edit blocks_left) { return true }
 
   remainder = beyond(grid.block_region(block), reach, side) else return false
-  shape.bounds(remainder).span().low < 0.0
+  shape.bounds(remainder).span.low < 0.0
 }
 
 // Returns the grid, continued outward until it covers `reach` or gets to its limit.
@@ -84,10 +84,10 @@ fn is_clear(shape: Shape, grid: Grid, block: Block, edit blocks_left: Size) -> B
   blocks_left -= 1
 
   bounds = shape.bounds(grid.block_region(block))
-  if bounds.span().low >= 0.0 { return true }
+  if bounds.span.low >= 0.0 { return true }
 
   // The limits for a single point are exact, so this is what ends the recursion there.
-  if bounds.span().high < 0.0 { return false }
+  if bounds.span.high < 0.0 { return false }
 
   nearby = shape.pruned(bounds)
   (lower, upper) = halves(block)

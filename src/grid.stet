@@ -75,6 +75,10 @@ pub fn Grid.cell_region(self, cell: Index) -> Region {
 // The grid points from `low` to `high`, including both, and the cells between them.
 internal data Block { low: Index, high: Index }
 
+internal spec fn Block.has(self, point: Index) -> Bool {
+  every axis in 0..3 { @low[axis] <= point[axis] <= @high[axis] }
+}
+
 internal fn Grid.whole(self) -> Block { Block { low: [0, 0, 0], high: @cells } }
 
 internal fn Grid.block_region(self, block: Block) -> Region {
@@ -108,7 +112,16 @@ internal fn shifted(index: Index, axis: Axis, amount: Int) -> Index {
   moved
 }
 
-internal proof fn points_are_in_order(grid: Grid, a: Index, b: Index) {
+internal proof fn block_region_has_point(grid: Grid, block: Block, point: Index) {
+  require block.has(point)
+
+  claim grid.block_region(block).has(grid.point(point))
+
+  points_are_in_order(grid, block.low, point)
+  points_are_in_order(grid, point, block.high)
+}
+
+proof fn points_are_in_order(grid: Grid, a: Index, b: Index) {
   require a[0] <= b[0], a[1] <= b[1], a[2] <= b[2]
 
   claim grid.point(a).x <= grid.point(b).x

@@ -8,15 +8,26 @@ internal data Sample { distance: F64, gradient: Vec, material: Int }
 // Returns the distance from a point to the surface, which is negative inside. It's exact for a
 // solid. For a combination it's 0 on the surface and has the right sign, but is an estimate.
 pub fn Shape.distance(self, point: Vec) -> F64 {
+  claim identical(result, @value(point))
+
   var values = List<F64>()
   @evaluate(point, edit values)
   values[values.size - 1]
 }
 
+// What `distance` returns, for claims to use.
+internal spec fn Shape.value(self, point: Vec) -> F64 { value_of(@steps, @steps.size - 1, point) }
+
 // Sets `values` to the value of each step.
 fn Shape.evaluate(self, point: Vec, edit values: List<F64>) {
+  claim values.size == @steps.size
+  claim every i in 0..values.size { identical(values[i], value_of(@steps, i, point)) }
+
   values.clear()
   for at, step in @steps {
+    invariant values.size == at
+    invariant every i in 0..at { identical(values[i], value_of(@steps, i, point)) }
+
     values.push(match step {
       :solid(solid) => solid.distance(point)
       :invert => -values[at - 1]
@@ -109,7 +120,7 @@ fn is_in_fillet(a: F64, b: F64, blend: F64) -> Bool { blend > 0.0 and a < blend 
 // The fillet is an arc of a circle. Unlike the usual polynomial blend, this never falls when an
 // operand rises, even by a rounding error.
 inline fn joined(a: F64, b: F64, blend: F64) -> F64 {
-  nearer = if b < a { b } else { a }
+  nearer = min(a, b)
   if is_in_fillet(a, b, blend) {
     min(nearer, blend - length2(blend - a, blend - b))
   } else {

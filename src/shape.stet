@@ -1,13 +1,14 @@
 // A shape is an expression that gives each point's distance to a surface, negative inside.
 
-part sampling, bounding
+part sampling, bounding, shape_proofs
 
 import extra/space { Mat3 }
 import ./geometry {
   OutOfRange, Points, Region, Span, Vec, check_length, check_point, check_range, length2,
   max_length,
 }
-import ./solid { Form, Solid }
+import ./rounding { at_most, length2_keeps_order }
+import ./solid { Form, Solid, solid_keeps_to_span }
 
 // The expression is a flat list in postfix order, and its value is that of the last step. Nothing
 // recurses over it, so a shape can be built from any number of parts.

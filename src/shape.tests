@@ -38,7 +38,7 @@ test "a region's limits hold exactly at each of its points" (seed: u32) {
   shape = any_shape(edit rng)
   for _ in 0..10 {
     (region, points) = any_region(edit rng)
-    span = shape.bounds(region).span()
+    span = shape.bounds(region).span
     expect points.all(point => span.low <= shape.distance(point) <= span.high)
   }
 }
@@ -48,7 +48,7 @@ test "the limits for a single point are its distance" (seed: u32) {
   shape = any_shape(edit rng)
   point = any_point(edit rng, 2.0)
   distance = shape.distance(point)
-  expect shape.bounds(Region { low: point, high: point }).span()
+  expect shape.bounds(Region { low: point, high: point }).span
     == Span { low: distance, high: distance }
 }
 
