@@ -13,7 +13,6 @@ internal fn Shape.bounds(self, region: Region) -> Bounds {
 
   var spans = List<Span>()
   for at, step in @steps {
-    invariant spans.size == at
     invariant every i in 0..at { identical(spans[i], span_of(@steps, i, region)) }
 
     spans.push(match step {

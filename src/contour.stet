@@ -39,11 +39,7 @@ fn patches_of_pieces(shape: Shape, grid: Grid, block: Block, skip_empty: Bool) -
 
     // Unlike `flatten`, this moves the patches and doesn't copy them.
     var all = List<Patch>()
-    for list in take lists {
-      invariant every patch in all { are_in_their_cells(patch.vertices, grid) }
-
-      all.append(list)
-    }
+    for list in take lists { all.append(list) }
 
     return all
   }

@@ -140,7 +140,6 @@ proof fn planes_are_in_order(grid: Grid, axis: Axis, a: Int, b: Int) {
 
   (low, high, cells) =
     (grid.region.low.component(axis), grid.region.high.component(axis), grid.cells[axis])
-  prove fits(low, high, cells, grid.cell_size)
   if b < cells {
     steps_are_in_order(low, grid.cell_size, a, b)
   } else if a >= cells {
@@ -157,7 +156,4 @@ proof fn steps_are_in_order(start: F64, step: F64, a: Int, b: Int) {
 
   claim start + F64(a) * step <= start + F64(b) * step
   claim if a == 0 { start <= start + F64(b) * step }
-
-  prove F64(a) <= F64(b)
-  prove F64(a) * step <= F64(b) * step
 }

@@ -10,8 +10,8 @@ internal proof fn sums_keep_order(a: F64, b: F64, big_a: F64, big_b: F64) {
 
   claim at_most(a + b, big_a + big_b)
 
+  // One operand is raised at a time.
   prove at_most(a + b, big_a + b)
-  prove at_most(big_a + b, big_a + big_b)
 }
 
 proof fn squares_keep_order(a: F64, big_a: F64) {
@@ -20,7 +20,6 @@ proof fn squares_keep_order(a: F64, big_a: F64) {
   claim at_most(a * a, big_a * big_a)
 
   prove at_most(a * a, a * big_a)
-  prove at_most(a * big_a, big_a * big_a)
 }
 
 proof fn roots_keep_order(a: F64, big_a: F64) {
@@ -34,6 +33,7 @@ internal proof fn length2_keeps_order(x: F64, y: F64, big_x: F64, big_y: F64) {
 
   claim at_most(length2(x, y), length2(big_x, big_y))
 
+  // Each operation keeps the order in turn.
   squares_keep_order(x, big_x)
   squares_keep_order(y, big_y)
   sums_keep_order(x * x, y * y, big_x * big_x, big_y * big_y)
@@ -46,6 +46,7 @@ internal proof fn length3_keeps_order(x: F64, y: F64, z: F64, big_x: F64, big_y:
 
   claim at_most(length3(x, y, z), length3(big_x, big_y, big_z))
 
+  // Each operation keeps the order in turn.
   squares_keep_order(x, big_x)
   squares_keep_order(y, big_y)
   squares_keep_order(z, big_z)

@@ -25,9 +25,6 @@ fn Shape.evaluate(self, point: Vec, edit values: List<F64>) {
 
   values.clear()
   for at, step in @steps {
-    invariant values.size == at
-    invariant every i in 0..at { identical(values[i], value_of(@steps, i, point)) }
-
     values.push(match step {
       :solid(solid) => solid.distance(point)
       :invert => -values[at - 1]

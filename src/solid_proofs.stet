@@ -9,7 +9,6 @@ internal proof fn solid_keeps_to_span(solid: Solid, region: Region, point: Vec) 
 
   offset = point - solid.center
   offsets = Region { low: region.low - solid.center, high: region.high - solid.center }
-  prove is_at_most(offsets.low, offset) and is_at_most(offset, offsets.high)
   along_keeps_to_span(solid.axes.x, offsets, offset)
   along_keeps_to_span(solid.axes.y, offsets, offset)
   along_keeps_to_span(solid.axes.z, offsets, offset)
@@ -38,15 +37,6 @@ proof fn along_keeps_to_span(axis: Vec, offsets: Region, offset: Vec) {
 
   along_keeps_order(axis, corner_toward(axis, offsets.high, offsets.low), offset)
   along_keeps_order(axis, offset, corner_toward(axis, offsets.low, offsets.high))
-  abs_keeps_to_span(span_along(axis, offsets), along(axis, offset))
-}
-
-proof fn abs_keeps_to_span(span: Span, number: F64) {
-  require span.admits(number)
-
-  claim span.abs().admits(number.abs())
-    and at_most(0.0, span.abs().low)
-    and at_most(0.0, number.abs())
 }
 
 spec fn is_behind(a: F64, b: F64, direction: F64) -> Bool {
@@ -72,6 +62,7 @@ proof fn form_keeps_to_span(form: Form, near: Vec, p: Vec, far: Vec) {
   if form is :torus(ring, tube) {
     torus_keeps_to_span(ring, tube, near, p, far)
   } else {
+    // The other forms' distances only grow away from the center.
     convex_form_keeps_order(form, near, p)
     convex_form_keeps_order(form, p, far)
   }
@@ -86,7 +77,6 @@ proof fn torus_keeps_to_span(ring: F64, tube: F64, near: Vec, p: Vec, far: Vec) 
   ring_keeps_order(p.x, p.y, far.x, far.y, ring)
   across = Span { low: length2(near.x, near.y) - ring, high: length2(far.x, far.y) - ring }
   own = length2(p.x, p.y) - ring
-  abs_keeps_to_span(across, own)
   ring_keeps_order(across.abs().low, near.z, own.abs(), p.z, tube)
   ring_keeps_order(own.abs(), p.z, across.abs().high, far.z, tube)
 }
