@@ -1,6 +1,5 @@
 // Turns a shape into a mesh, by contouring patches of the grid and joining them up.
 
-import arrays
 import parallel
 import ./cutoff { Side }
 import ./grid { Block, Grid, Index, block_region_has_point }
@@ -84,9 +83,11 @@ fn quads_of(patches: [Patch]) -> List<Quad> {
 }
 
 fn quad_of(edge: Edge, patches: [Patch], entries: Map<Index, Entry>) -> Quad {
-  corners = arrays.map(edge.cells(), cell => {
-    find_vertex(cell, patches, entries) else panic("each cell around a crossed edge has a vertex")
-  })
+  var corners = [0; 4]
+  for i, cell in edge.cells() {
+    corners[i] =
+      find_vertex(cell, patches, entries) else panic("each cell around a crossed edge has a vertex")
+  }
 
   Quad { corners, material: edge.material }
 }

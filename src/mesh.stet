@@ -1,6 +1,5 @@
 // The mesh that a shape is turned into.
 
-import arrays
 import ./cutoff { Side }
 import ./geometry { Vec }
 import ./grid { Grid, Index }
@@ -43,7 +42,8 @@ pub fn Mesh.triangles(self) -> List<Triangle> {
 // The better diagonal is the one whose smaller triangle is larger. In a concave quad, the other one
 // would give a triangle that faces inward, whose area counts as negative.
 fn Mesh.is_first_diagonal_better(self, quad: Quad) -> Bool {
-  [a, b, c, d] = arrays.map(quad.corners, corner => @vertices[corner].position)
+  (a, b) = (@vertices[quad.corners[0]].position, @vertices[quad.corners[1]].position)
+  (c, d) = (@vertices[quad.corners[2]].position, @vertices[quad.corners[3]].position)
   facing = (c - a).cross(d - b)
   first = min(area_along(facing, a, b, c), area_along(facing, a, c, d))
   first >= min(area_along(facing, b, c, d), area_along(facing, b, d, a))

@@ -1,6 +1,5 @@
 // Contours one small block of the grid, without looking at its neighbors.
 
-import arrays
 import vectors { Axis }
 import ./crossing { Crossing, End }
 import ./fit
@@ -25,7 +24,11 @@ internal type Patch {
 }
 
 // Returns the lowest corner of the patch that has a cell.
-internal fn corner_of(cell: Index) -> Index { arrays.map(cell, at => at - at % patch_size) }
+internal fn corner_of(cell: Index) -> Index {
+  var corner = cell
+  for edit at in corner { at -= at % patch_size }
+  corner
+}
 
 // Returns where in `vertices` the vertex of one of the patch's cells is, if it has one.
 internal fn Patch.find_vertex(self, cell: Index) -> Int? {
@@ -87,7 +90,7 @@ internal fn contour(shape: Shape, grid: Grid, block: Block) -> Patch {
 // Returns a point for each slot. A block that's cut short by the region has some to spare.
 fn points_of(grid: Grid, block: Block) -> Points {
   var points = Points {}
-  high = arrays.map(block.low, low => low + patch_size)
+  high = [block.low[0] + patch_size, block.low[1] + patch_size, block.low[2] + patch_size]
   each_point(Block { ..block, high }, index => points.push(grid.point(index)))
   points
 }
