@@ -28,3 +28,6 @@
 - A side is also reported if the search can't rule it out within a million blocks and 2^60 cells.
   That takes a vast sheet thinner than a cell, or vast coinciding faces, outside the region.
 - If the region leaves over less than 0.001 of a cell, that goes to the last whole cell.
+- In a blend, each quad has the material of the nearer operand. A tie goes to the first.
+- Distances in a blend are estimates, so a shell or a grown surface can be thinner or thicker there
+  than was asked for.
