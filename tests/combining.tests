@@ -51,6 +51,11 @@ test "a ring's copies are evenly spaced" {
   expect ring.distance(vec(x, y, 0.0)) == -1.0
 }
 
+test "a ring goes around the axis that it's given" {
+  ring = sphere(1.0).moved(vec(0.0, 3.0, 0.0)).repeated_around(4, vec(1.0, 0.0, 0.0))
+  expect ring.distance(vec(0.0, 0.0, -3.0)) == -1.0 and ring.distance(vec(4.0, 0.0, 3.0)) == 3.0
+}
+
 test "a shape can have more parts than a stack has levels" {
   expect sphere(0.25).repeated(100_000, vec(1.0, 0.0, 0.0)).distance(vec(1e5, 0.0, 0.0)) == 0.75
 }

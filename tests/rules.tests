@@ -2,7 +2,7 @@
 
 import random
 import sdfmesh { Grid, Index, Mesh, Quad, Shape, Side, Vec }
-import ./generated { any_grid, any_shape }
+import ./generated { any_grid, any_recipe, any_shape }
 import ./measuring { is_closed }
 
 // An edge whose ends differ in sign, and those of the cells that touch it that are in the grid.
@@ -101,15 +101,16 @@ test "each crossed cell has exactly one vertex, which is inside it" (seed: u32) 
 test "a side is reported exactly if the shape has a grid point on it or past it" (seed: u32) {
   set_time_limit(120s)
   var rng = random.new(seed)
-  shape = any_shape(edit rng)
+  recipe = any_recipe(edit rng)
+  shape = recipe.build()
   (region, _) = any_grid(edit rng)
   mesh = sdfmesh.mesh_clipped(shape, region, 0.5)
 
-  // The generated shapes are within 7 of the origin.
+  margin = (recipe.radius() / 0.5).ceil().to_int() else panic("the radius is small")
   var expected = Set<Side>()
-  for x in -14..mesh.grid.cells[0] + 14 {
-    for y in -14..mesh.grid.cells[1] + 14 {
-      for z in -14..mesh.grid.cells[2] + 14 {
+  for x in -margin..mesh.grid.cells[0] + margin {
+    for y in -margin..mesh.grid.cells[1] + margin {
+      for z in -margin..mesh.grid.cells[2] + margin {
         index = [x, y, z]
         is_within = (0 < x < mesh.grid.cells[0])
           and (0 < y < mesh.grid.cells[1])

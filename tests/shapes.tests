@@ -1,4 +1,18 @@
+import random
 import sdfmesh { OutOfRange, box, cylinder, sphere, torus, vec }
+import ./generated { any_point, any_recipe }
+
+test "a shape has the distances that its description gives" (seed: u32) {
+  var rng = random.new(seed)
+  for _ in 0..10 {
+    recipe = any_recipe(edit rng)
+    shape = recipe.build()
+    for _ in 0..20 {
+      point = any_point(edit rng, 2.5)
+      expect (shape.distance(point) - recipe.distance(point)).abs() <= 1e-12
+    }
+  }
+}
 
 test "a sphere's distance is negative inside" {
   expect sphere(2.0).distance(vec(0.0, 0.0, 0.0)) == -2.0
@@ -31,6 +45,17 @@ test "moving, rotating and scaling apply in the order that they're written" {
   expect bar.distance(vec(0.0, 12.0, 0.0)) == 0.0
   expect bar.distance(vec(2.0, 10.0, 0.0)) == 1.0
   expect bar.scaled(3.0).distance(vec(0.0, 40.0, 0.0)) == 4.0
+}
+
+test "a second rotation turns the shape as the first one left it" {
+  (x, z) = (vec(1.0, 0.0, 0.0), vec(0.0, 0.0, 1.0))
+  rod = cylinder(1.0, 10.0).rotated(x, 90.0).rotated(z, 90.0)
+  expect rod.distance(vec(5.0, 0.0, 0.0)) == 0.0 and rod.distance(vec(0.0, 5.0, 0.0)) == 4.0
+}
+
+test "scaling takes each of a solid's sizes along" {
+  expect cylinder(1.0, 4.0).scaled(3.0).distance(vec(6.0, 0.0, 10.0)) == 5.0
+  expect torus(2.0, 0.5).scaled(3.0).distance(vec(9.0, 0.0, 4.0)) == 3.5
 }
 
 test "a length that isn't a positive number is refused" {

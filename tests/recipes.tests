@@ -1,0 +1,109 @@
+// A plain model of shapes, which shares no code with the package. The package moves each solid into
+// place as a shape is built. This keeps the calls that were made, and moves the point back instead.
+
+import sdfmesh { Shape, Vec, vec }
+
+pub type Recipe =
+  | sphere(F64)
+  | box(Vec)
+  | cylinder(F64, F64)
+  | torus(F64, F64)
+  | union(Recipe, Recipe, F64)
+  | intersection(Recipe, Recipe, F64)
+  | difference(Recipe, Recipe, F64)
+  | shell(Recipe, F64)
+  | grown(Recipe, F64)
+  | moved(Recipe, Vec)
+  | rotated(Recipe, Vec, F64)
+  | scaled(Recipe, F64)
+  | repeated(Recipe, Int, Vec)
+  | repeated_around(Recipe, Int, Vec)
+  | with_material(Recipe, Int)
+
+pub fn Recipe.build(self) -> Shape {
+  match self {
+    :sphere(radius) => sdfmesh.sphere(radius)
+    :box(size) => sdfmesh.box(size)
+    :cylinder(radius, height) => sdfmesh.cylinder(radius, height)
+    :torus(ring, tube) => sdfmesh.torus(ring, tube)
+    :union(a, b, blend) => a.build().union(b.build(), blend)
+    :intersection(a, b, blend) => a.build().intersection(b.build(), blend)
+    :difference(a, b, blend) => a.build().difference(b.build(), blend)
+    :shell(inner, thickness) => inner.build().shell(thickness)
+    :grown(inner, amount) => inner.build().grown(amount)
+    :moved(inner, offset) => inner.build().moved(offset)
+    :rotated(inner, axis, degrees) => inner.build().rotated(axis, degrees)
+    :scaled(inner, factor) => inner.build().scaled(factor)
+    :repeated(inner, count, offset) => inner.build().repeated(count, offset)
+    :repeated_around(inner, count, axis) => inner.build().repeated_around(count, axis)
+    :with_material(inner, material) => inner.build().with_material(material)
+  }
+}
+
+pub fn Recipe.distance(self, p: Vec) -> F64 {
+  match self {
+    :sphere(radius) => p.length() - radius
+    :box(size) => behind_faces(p.abs() - size / 2.0)
+    :cylinder(radius, height) =>
+      behind_faces(vec(p.xy().length() - radius, p.z.abs() - height / 2.0, -F64.infinity()))
+    :torus(ring, tube) => (p.xy().length() - ring).hypot(p.z) - tube
+    :union(a, b, blend) => rounded_min(a.distance(p), b.distance(p), blend)
+    :intersection(a, b, blend) => -rounded_min(-a.distance(p), -b.distance(p), blend)
+    :difference(a, b, blend) => -rounded_min(-a.distance(p), b.distance(p), blend)
+    :shell(inner, thickness) => (inner.distance(p) + thickness / 2.0).abs() - thickness / 2.0
+    :grown(inner, amount) => inner.distance(p) - amount
+    :moved(inner, offset) => inner.distance(p - offset)
+    :rotated(inner, axis, degrees) => inner.distance(turned(p, axis, -degrees))
+    :scaled(inner, factor) => inner.distance(p / factor) * factor
+    :repeated(inner, count, offset) => least(along(p, count, offset).map(q => inner.distance(q)))
+    :repeated_around(inner, count, axis) =>
+      least(around(p, count, axis).map(q => inner.distance(q)))
+    :with_material(inner, _) => inner.distance(p)
+  }
+}
+
+// No point of the shape is further than this from the origin.
+pub fn Recipe.radius(self) -> F64 {
+  match self {
+    :sphere(radius) => radius
+    :box(size) => size.length() / 2.0
+    :cylinder(radius, height) => radius.hypot(height / 2.0)
+    :torus(ring, tube) => ring + tube
+    :union(a, b, blend) => max(a.radius(), b.radius()) + blend
+    :intersection(a, b, _) => min(a.radius(), b.radius())
+    :difference(inner, _, _) | :shell(inner, _) | :with_material(inner, _) => inner.radius()
+    :rotated(inner, _, _) | :repeated_around(inner, _, _) => inner.radius()
+    :grown(inner, amount) => inner.radius() + max(amount, 0.0)
+    :moved(inner, offset) => inner.radius() + offset.length()
+    :scaled(inner, factor) => inner.radius() * factor
+    :repeated(inner, count, offset) => inner.radius() + offset.length() * F64(count - 1)
+  }
+}
+
+// `faces` has the distances to three faces that meet at right angles.
+fn behind_faces(faces: Vec) -> F64 {
+  faces.max(Vec.zero()).length() + min(max(faces.x, max(faces.y, faces.z)), 0.0)
+}
+
+fn rounded_min(a: F64, b: F64, radius: F64) -> F64 {
+  if radius == 0.0 { return min(a, b) }
+
+  max(radius, min(a, b)) - max(radius - a, 0.0).hypot(max(radius - b, 0.0))
+}
+
+fn least(distances: [F64]) -> F64 { distances.min() else panic("there's at least one copy") }
+
+// These two return where a point is, as each copy sees it.
+fn along(p: Vec, count: Int, offset: Vec) -> List<Vec> {
+  List.filled_by(count, i => p - offset * F64(i))
+}
+
+fn around(p: Vec, count: Int, axis: Vec) -> List<Vec> {
+  List.filled_by(count, i => turned(p, axis, -360.0 * F64(i) / F64(count)))
+}
+
+// Rodrigues' formula.
+fn turned(p: Vec, axis: Vec, degrees: F64) -> Vec {
+  (unit, angle) = (axis / axis.length(), degrees.to_radians())
+  p * angle.cos() + unit.cross(p) * angle.sin() + unit * unit.dot(p) * (1.0 - angle.cos())
+}
