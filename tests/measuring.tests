@@ -17,6 +17,14 @@ pub fn normal(mesh: Mesh, quad: Quad) -> Vec {
   (points[2] - points[0]).cross(points[3] - points[1]) / 2.0
 }
 
+// Returns the inside and the outside end of a quad's grid edge, going by its corners' cells.
+pub fn edge_of(mesh: Mesh, quad: Quad) -> (Vec, Vec) {
+  cells = quad.corners.map(i => mesh.grid.cell_region(mesh.vertices[i].cell))
+  (low, high) = (cells[0].low.max(cells[2].low), cells[0].high.min(cells[2].high))
+  facing = (cells[2].low - cells[0].low).cross(cells[3].low - cells[1].low)
+  if facing.dot(high - low) > 0.0 { (low, high) } else { (high, low) }
+}
+
 // This is negative if the mesh is inside out.
 pub fn volume(mesh: Mesh) -> F64 {
   var total = 0.0

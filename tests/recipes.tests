@@ -62,6 +62,38 @@ pub fn Recipe.distance(self, p: Vec) -> F64 {
   }
 }
 
+// Returns the material of the part whose surface is nearest. If others are within `slack` of being
+// as near, it returns theirs too, since the model doesn't round as the package does.
+pub fn Recipe.materials(self, p: Vec, slack: F64) -> List<Int> {
+  match self {
+    :sphere(_) | :box(_) | :cylinder(_, _) | :torus(_, _) => [0]
+    :union(a, b, _) => nearest([a.seen(p, 1.0, slack), b.seen(p, 1.0, slack)], slack)
+    :intersection(a, b, _) => nearest([a.seen(p, -1.0, slack), b.seen(p, -1.0, slack)], slack)
+    :difference(a, b, _) => nearest([a.seen(p, -1.0, slack), b.seen(p, 1.0, slack)], slack)
+    :shell(inner, _) | :grown(inner, _) => inner.materials(p, slack)
+    :moved(inner, offset) => inner.materials(p - offset, slack)
+    :rotated(inner, axis, degrees) => inner.materials(turned(p, axis, -degrees), slack)
+    :scaled(inner, factor) => inner.materials(p / factor, slack / factor)
+    :repeated(inner, count, offset) =>
+      nearest(along(p, count, offset).map(q => inner.seen(q, 1.0, slack)), slack)
+    :repeated_around(inner, count, axis) =>
+      nearest(around(p, count, axis).map(q => inner.seen(q, 1.0, slack)), slack)
+    :with_material(_, material) => [material]
+  }
+}
+
+data Part { distance: F64, materials: List<Int> }
+
+// `sign` is -1 for a part that limits the shape from outside.
+fn Recipe.seen(self, p: Vec, sign: F64, slack: F64) -> Part {
+  Part { distance: @distance(p) * sign, materials: @materials(p, slack) }
+}
+
+fn nearest(parts: [Part], slack: F64) -> List<Int> {
+  limit = least(parts.map(part => part.distance)) + slack
+  parts.filter(part => part.distance <= limit).flat_map(part => part.materials)
+}
+
 // No point of the shape is further than this from the origin.
 pub fn Recipe.radius(self) -> F64 {
   match self {
