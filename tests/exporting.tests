@@ -18,6 +18,13 @@ test "both triangles of a concave quad face the way that it does" {
   }
 }
 
+test "a quad isn't split into a sliver, if its other diagonal will do" {
+  kite = [vec(0.0, 0.0, 0.0), vec(2.0, -0.01, 0.0), vec(4.0, 0.0, 0.0), vec(2.0, 3.0, 0.0)]
+  corners = each([0, 1, 2, 3], [1, 2, 3, 0], [2, 3, 0, 1], [3, 0, 1, 2])
+  triangles = mesh_of(kite, [Quad { corners, material: 0 }]).triangles()
+  expect triangles.map(triangle => triangle.corners.sorted()).sorted() == [[0, 1, 3], [1, 2, 3]]
+}
+
 test "an OBJ file counts vertices from 1, and groups faces by material" {
   square = [vec(0.0, 0.0, 0.5), vec(1.0, 0.0, 0.5), vec(1.0, -1.0, 0.5), vec(0.0, -1.0, 0.5)]
   front = Quad { corners: [0, 1, 2, 3], material: 7 }

@@ -25,6 +25,19 @@ pub fn edge_of(mesh: Mesh, quad: Quad) -> (Vec, Vec) {
   if facing.dot(high - low) > 0.0 { (low, high) } else { (high, low) }
 }
 
+// Counts the triangles that face against their quad's grid edge, by more than rounding.
+pub fn inward_triangles(mesh: Mesh) -> Int {
+  var count = 0
+  for i, triangle in mesh.triangles() {
+    (inside, outside) = edge_of(mesh, mesh.quads[i / 2])
+    points = triangle.corners.map(corner => mesh.vertices[corner].position)
+    facing = (points[1] - points[0]).cross(points[2] - points[0])
+    if facing.dot(outside - inside) < -1e-14 * mesh.grid.cell_size.powi(3) { count += 1 }
+  }
+
+  count
+}
+
 // This is negative if the mesh is inside out.
 pub fn volume(mesh: Mesh) -> F64 {
   var total = 0.0

@@ -3,7 +3,7 @@
 import random
 import sdfmesh { Grid, Index, Mesh, Quad, Shape, Side, Vec }
 import ./generated { any_grid, any_recipe, any_shape }
-import ./measuring { is_closed }
+import ./measuring { inward_triangles, is_closed }
 
 // An edge whose ends differ in sign, and those of the cells that touch it that are in the grid.
 data CrossedEdge { inside: Index, outside: Index, cells: List<Index> }
@@ -75,6 +75,12 @@ test "each crossed interior edge has exactly one quad, which faces outward" (see
     // The vertices themselves can all be in one plane with the edge.
     expect normal(vertices.map(vertex => vertex.position)).dot(outward) > -1e-15
   }
+}
+
+test "no triangle faces inward" (seed: u32) {
+  set_time_limit(120s)
+  (_, mesh) = any_mesh(seed)
+  expect inward_triangles(mesh) == 0
 }
 
 test "each crossed cell has exactly one vertex, which is inside it" (seed: u32) {
