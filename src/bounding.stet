@@ -43,23 +43,38 @@ fn joined_span(a: Span, b: Span, blend: F64) -> Span {
   Span { low: joined(a.low, b.low, blend), high: joined(a.high, b.high, blend) }
 }
 
-// Returns a region that has all of the shape in it, usually with a lot of room to spare.
+// A region that has all of a step's surface in it, apart from blends and growth. What's beyond it
+// is outside the step's shape, or inside if it `is_inverted`.
+data Extent { region: Region, is_inverted: Bool = false }
+
+// Returns a region that has all of the shape in it, usually with room to spare. A cutter doesn't
+// add to it, however large it is. Its `low` may be past its `high` if nothing is left of the shape.
 internal fn Shape.reach(self) -> Region {
-  var low = Vec.zero().map(_ => F64.infinity()), high = -low, margin = 0.0
-  for step in @steps {
-    match step {
-      :solid(solid) => {
-        radius = solid.outer_radius()
-        low = low.min(solid.center.map(x => x - radius))
-        high = high.max(solid.center.map(x => x + radius))
+  var extents = List<Extent>(), margin = 0.0
+  for at, step in @steps {
+    if step is :grow(amount) { margin += max(amount, 0.0) }
+    if step is :join(join) { margin += join.blend }
+    extents.push(match step {
+      :solid(solid) => Extent {
+        region: Region { low: solid.center, high: solid.center }.widened(solid.outer_radius()),
       }
-      :grow(amount) => margin += max(amount, 0.0)
-      :join(join) => margin += join.blend
-      :invert | :hollow(_) => {}
-    }
+      :invert => Extent { ..extents[at - 1], is_inverted: not extents[at - 1].is_inverted }
+      :grow(_) | :hollow(_) => extents[at - 1]
+      :join(join) => joined_extent(extents[at - join.back], extents[at - 1])
+    })
   }
 
-  Region { low: low.map(x => x - margin), high: high.map(x => x + margin) }
+  extents[extents.size - 1].region.widened(margin)
+}
+
+// An inverted operand fills all that's beyond its region, and so hides the other's surface there.
+fn joined_extent(a: Extent, b: Extent) -> Extent {
+  if a.is_inverted != b.is_inverted {
+    return if a.is_inverted { a } else { b }
+  }
+
+  region = if a.is_inverted { a.region.overlap(b.region) } else { a.region.hull(b.region) }
+  Extent { ..a, region }
 }
 
 // Returns a shape that has exactly the same samples in the region that `bounds` is for, but without

@@ -18,6 +18,19 @@ internal fn Region.nearest(self, point: Vec) -> Vec {
   @low.max(point).min(@high)
 }
 
+// Returns what's in both regions. If that's nothing, its `low` is past its `high` on some axis.
+internal fn Region.overlap(self, other: Region) -> Region {
+  Region { low: @low.max(other.low), high: @high.min(other.high) }
+}
+
+internal fn Region.hull(self, other: Region) -> Region {
+  Region { low: @low.min(other.low), high: @high.max(other.high) }
+}
+
+internal fn Region.widened(self, margin: F64) -> Region {
+  Region { low: @low.map(x => x - margin), high: @high.map(x => x + margin) }
+}
+
 // Many points, with a list for each coordinate so that loops over them can be vectorized.
 internal data Points { xs: List<F64> = [], ys: List<F64> = [], zs: List<F64> = [] }
 

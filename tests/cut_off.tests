@@ -44,6 +44,19 @@ test "a cutter may reach outside the region" {
   expect is_closed(mesh(sphere(0.9).difference(cylinder(0.3, 100.0)), cube(1.0), 0.25))
 }
 
+test "a vast cutter isn't a cut, even if what it cuts is tilted" {
+  size = each(1e6, 1e15, 1e18, 1e30)
+  (ball, slab) = (sphere(0.9).rotated(vec(1.0, 2.0, 3.0), 37.0), box(vec(size, size, 0.6)))
+  shape = each(ball.difference(slab), ball.intersection(slab), slab.intersection(ball))
+  expect is_closed(mesh(shape, cube(1.0), 0.25))
+}
+
+test "solids that only overlap once they're grown are found outside the region" {
+  (left, right) = (sphere(0.5).moved(vec(4.0, 0.0, 0.0)), sphere(0.5).moved(vec(6.0, 0.0, 0.0)))
+  lens = each(left.grown(0.7).intersection(right.grown(0.7)), left.intersection(right).grown(0.7))
+  expect mesh(lens, cube(1.0), 0.25) fails CutOff { sides: [:high_x] }
+}
+
 test "the report names the sides" {
   expect "{CutOff { sides: [:low_x, :high_z] }}" == "the region cuts off the shape at low_x, high_z"
 }
