@@ -25,8 +25,9 @@
 - A point whose distance is exactly 0 is outside.
 - Cut-offs are found at the grid's resolution. A side is reported if the grid, continued outward,
   has a point inside the shape on that side or past it. Just touching a side isn't a cut.
-- A side is also reported if the search can't rule it out within a million blocks and 2^60 cells.
-  That takes a vast sheet thinner than a cell, or vast coinciding faces, outside the region.
+- A side is also reported if the search can't rule it out within a million blocks. That takes a vast
+  sheet thinner than a cell, or vast coinciding faces, outside the region. More than 2^48 cells out,
+  the grid isn't used, and any part that may be there is reported, however thin it is.
 - If the region leaves over less than 0.001 of a cell, that goes to the last whole cell.
 - In a blend, each quad has the material of the nearer operand. A tie goes to the first.
 - Distances in a blend are estimates, so a shell or a grown surface can be thinner or thicker there

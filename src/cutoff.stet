@@ -26,10 +26,13 @@ pub CutOff is Shown {
   }
 }
 
-// The space outside can be vastly larger than the region. A search that reaches either of these
-// limits stops and reports its side, because a false alarm does less harm than a lost part.
+// The space outside can be vastly larger than the region. A search that reaches this limit stops
+// and reports its side, because a false alarm does less harm than a lost part.
 const max_blocks = 1_000_000
-const max_cells_outside = 1 << 60
+
+// Much further out, rounding would leave gaps of several cells between the grid's planes, and a
+// part could hide there. So what's beyond is only ruled out as a whole.
+const max_cells_outside = 1 << 48
 
 pub fn cut_sides(shape: Shape, grid: Grid) -> List<Side> {
   reach = shape.reach()
@@ -37,7 +40,8 @@ pub fn cut_sides(shape: Shape, grid: Grid) -> List<Side> {
 }
 
 fn is_cut(shape: Shape, grid: Grid, reach: Region, side: Side, block_limit: Size) -> Bool {
-  var block = continued(grid, reach)
+  searched = continued(grid, reach)
+  var block = copy searched
   if side.is_high {
     block.low[side.axis] = grid.cells[side.axis]
   } else {
@@ -47,11 +51,17 @@ fn is_cut(shape: Shape, grid: Grid, reach: Region, side: Side, block_limit: Size
   var blocks_left = block_limit
   if not is_clear(shape, grid, block, edit blocks_left) { return true }
 
-  remainder = beyond(grid.block_region(block), reach, side) else return false
-  shape.bounds(remainder).span.low < 0.0
+  outside = beyond(grid.region, reach, side)
+  Side.all.any(
+    far_side => not is_ruled_out(shape, beyond(grid.block_region(searched), outside, far_side))
+  )
 }
 
-// Returns the grid, continued outward until it covers `reach` or gets to its limit.
+fn is_ruled_out(shape: Shape, region: Region) -> Bool {
+  not region.has(region.low) or shape.bounds(region).span.low >= 0.0
+}
+
+// Returns the grid, continued outward until it's clear of `reach` or gets to its limit.
 fn continued(grid: Grid, reach: Region) -> Block {
   var block = grid.whole()
   for axis in 0..3 {
@@ -63,19 +73,19 @@ fn continued(grid: Grid, reach: Region) -> Block {
 }
 
 fn cells_to_cover(grid: Grid, length: F64) -> Int {
-  (length / grid.cell_size).ceil().to_int_clamped(0, max_cells_outside)
+  ((length / grid.cell_size).ceil() + 1.0).to_int_clamped(0, max_cells_outside)
 }
 
-// Returns the part of `reach` that's past one side of what was searched, if there is any.
-fn beyond(searched: Region, reach: Region, side: Side) -> Region? {
+// Returns the part of `region` that's on one side of `walls` or past it, which may be nothing.
+fn beyond(walls: Region, region: Region, side: Side) -> Region {
   axis = side.axis
-  rest = if side.is_high {
-    Region { ..reach, low: with_component(reach.low, axis, searched.high.component(axis)) }
+  if side.is_high {
+    low = max(region.low.component(axis), walls.high.component(axis))
+    Region { ..region, low: with_component(region.low, axis, low) }
   } else {
-    Region { ..reach, high: with_component(reach.high, axis, searched.low.component(axis)) }
+    high = min(region.high.component(axis), walls.low.component(axis))
+    Region { ..region, high: with_component(region.high, axis, high) }
   }
-
-  if rest.low.component(axis) < rest.high.component(axis) { rest } else { none }
 }
 
 // Returns true only if none of the block's points is inside the shape.

@@ -20,7 +20,20 @@ test "a part that's wholly outside the region is reported, however far away" {
   expect mesh(sphere(0.5).union(moon), cube(1.0), 0.25) fails CutOff { sides: [:low_y] }
 }
 
-test "so is a thin, wide floor below the region" {
+test "so is one that's too far away for the grid's planes to be told apart" {
+  start = each(1e13, 1e14, 1e15, 1e16, 1e17, 1e18)
+  for i in 0..50 {
+    moon = sphere(0.5).moved(vec(start * (1.0 + F64(i) * 0.00137), 0.0, 0.0))
+    expect mesh(moon, cube(2.0), 0.3) fails CutOff { sides: [:high_x] }
+  }
+}
+
+test "a far part is reported at each side that it's past" {
+  moon = sphere(0.5).moved(vec(-5.0, each(5.0, 1e9, 1e29), 0.0))
+  expect mesh(moon, cube(1.0), 0.25) fails CutOff { sides: [:low_x, :high_y] }
+}
+
+test "a thin, wide floor below the region is reported" {
   floor = box(vec(1e6, 1e6, 0.3)).moved(vec(0.0, 0.0, -5.0))
   expect mesh(floor, cube(1.0), 0.25) fails CutOff {
     sides: [:low_x, :high_x, :low_y, :high_y, :low_z],
