@@ -83,25 +83,22 @@ internal fn Shape.pruned(self, bounds: Bounds) -> Shape {
   ceilings = @ceilings(bounds.spans)
 
   // `new_places` says where in the pruned shape each step's value is.
-  var pruned = Shape { steps: [] }, new_places = List.filled(@steps.size, 0)
+  var kept = List<Step>(), new_places = List.filled(@steps.size, 0)
   for at, step in @steps {
     if ceilings[at] is none { continue }
 
     match step {
-      :solid(_) | :grow(_) | :hollow(_) => pruned.steps.push(step)
-      :invert => pruned = pruned.inverted()
+      :solid(_) | :grow(_) | :hollow(_) => kept.push(step)
+      :invert => invert_last(edit kept)
       :join(join) => if ceilings[at - join.back] is not none and ceilings[at - 1] is not none {
-        pruned.steps.push(:join(Join {
-          ..join,
-          back: pruned.steps.size - new_places[at - join.back],
-        }))
+        kept.push(:join(Join { ..join, back: kept.size - new_places[at - join.back] }))
       }
     }
 
-    new_places[at] = pruned.steps.size - 1
+    new_places[at] = kept.size - 1
   }
 
-  pruned
+  Shape { steps: kept }
 }
 
 // Returns a ceiling for each step: wherever the step's value is above it, something else is nearer

@@ -18,6 +18,8 @@ pub fn Shape.distance(self, point: Vec) -> F64 {
 // What `distance` returns, for claims to use.
 internal spec fn Shape.value(self, point: Vec) -> F64 { value_of(@steps, @steps.size - 1, point) }
 
+internal spec fn Shape.has(self, point: Vec) -> Bool { @value(point) < 0.0 }
+
 // Sets `values` to the value of each step.
 fn Shape.evaluate(self, point: Vec, edit values: List<F64>) {
   claim values.size == @steps.size

@@ -1,6 +1,6 @@
 // A shape is an expression that gives each point's distance to a surface, negative inside.
 
-part sampling, bounding, shape_proofs
+part sampling, bounding, shape_proofs, tree_proofs
 
 import extra/space { Mat3 }
 import ./geometry {
@@ -13,6 +13,7 @@ import ./solid { Form, Solid, solid_keeps_to_span }
 // The expression is a flat list in postfix order, and its value is that of the last step. Nothing
 // recurses over it, so a shape can be built from any number of parts.
 pub type Shape { steps: List<Step> }
+  claim is_tree(@steps)
 
 // A step that isn't a solid works on the step just before it. A join has a second operand, which is
 // `back` steps before it.
@@ -25,6 +26,8 @@ data Join { blend: F64, back: Size }
 pub fn of_form(form: Form) -> Shape { checked([:solid(Solid(form))]) }
 
 fn checked(take steps: List<Step>) -> Shape {
+  proved require is_tree(steps)
+
   for step in steps { step.check() }
   Shape { steps }
 }
@@ -40,39 +43,81 @@ fn Step.check(self) {
 }
 
 fn Shape.then(take self, step: Step) -> Shape {
+  proved require link_of(step) == 1
+
+  claim if succeeds { identical(result.steps, @steps + [step]) }
+
   step.check()
+  proof prefix_is_kept(@steps, @steps + [step], 0, @steps.size - 1)
   @steps.push(step)
   self
 }
 
 fn Shape.inverted(take self) -> Shape {
-  if @steps.last() is some(:invert) { _ = @steps.pop() } else { @steps.push(:invert) }
+  claim every point: Vec { identical(result.value(point), -@value(point)) }
+
+  proof inverse_is_subtree(@steps, 0)
+  invert_last(edit @steps)
   self
 }
 
-fn Shape.map_solids(take self, change: fn(Solid) -> Solid) -> Shape {
-  for edit step in @steps {
+fn invert_last(edit steps: List<Step>) {
+  claim identical(steps, inverse_of(old steps))
+
+  if steps.last() is some(:invert) { _ = steps.pop() } else { steps.push(:invert) }
+}
+
+fn map_solids(take steps: List<Step>, change: fn(Solid) -> Solid) -> List<Step> {
+  proved require is_tree(steps)
+
+  claim is_tree(result)
+
+  spec before = steps
+  for edit step in steps {
     if edit step is :solid(solid) { solid = change(solid) }
   }
 
-  self
+  proof links_make_subtree(before, steps, 0, steps.size - 1, 0)
+  steps
 }
 
 // Returns what's in either shape. A `blend` over 0 rounds off the crease where they meet, by a
 // fillet that has that radius if they meet at a right angle.
 pub fn Shape.union(take self, other: Shape, blend: F64 = 0.0) -> Shape fails OutOfRange {
+  claim if succeeds {
+    every point: Vec {
+      identical(result.value(point), joined(@value(point), other.value(point), blend))
+    }
+  }
+
+  join = Step.join(Join { blend, back: other.steps.size + 1 })
+  join.check()
+  spec first = @steps
   @steps.extend(other.steps)
-  @then(:join(Join { blend, back: other.steps.size + 1 }))
+  @steps.push(join)
+  proof prefix_is_kept(first, @steps, 0, first.size - 1)
+  proof copy_is_subtree(other.steps, @steps, 0, other.steps.size - 1, first.size)
+  self
 }
 
 // Returns what's in both shapes. A `blend` rounds off the edge where their surfaces meet.
 pub fn Shape.intersection(take self, take other: Shape, blend: F64 = 0.0) -> Shape
     fails OutOfRange {
+  claim if succeeds and blend == 0.0 {
+    every point: Vec { result.has(point) == (@has(point) and other.has(point)) }
+  }
+
   @difference(other.inverted(), blend)
 }
 
 // Cuts `other` out of the shape. A `blend` rounds off the edge of the cut.
 pub fn Shape.difference(take self, other: Shape, blend: F64 = 0.0) -> Shape fails OutOfRange {
+  claim if succeeds and blend == 0.0 {
+    every point: Vec {
+      result.has(point) == (@has(point) and other.value(point) > 0.0)
+    }
+  }
+
   @inverted().union(other, blend).inverted()
 }
 
@@ -86,12 +131,12 @@ pub fn Shape.shell(take self, thickness: F64) -> Shape fails OutOfRange {
 
 // Gives the whole shape one material, in place of any that its parts had.
 pub fn Shape.with_material(take self, material: Int) -> Shape {
-  @map_solids(solid => Solid { ..solid, material })
+  Shape { steps: map_solids(take @steps, solid => Solid { ..solid, material }) }
 }
 
 pub fn Shape.moved(take self, offset: Vec) -> Shape fails OutOfRange {
   check_point("a coordinate of an offset", offset)
-  checked(@map_solids(solid => Solid { ..solid, center: solid.center + offset }).steps)
+  checked(map_solids(take @steps, solid => Solid { ..solid, center: solid.center + offset }))
 }
 
 // Rotates the shape about a line through the origin, counterclockwise as seen from the tip of
@@ -102,7 +147,7 @@ pub fn Shape.rotated(take self, axis: Vec, degrees: F64) -> Shape fails OutOfRan
   rotation = Mat3.from_axis_cos_sin(axis, space.direction_from_degrees(degrees))
     else panic("an axis whose length is in range can be normalized")
 
-  checked(@map_solids(solid => solid.rotated(rotation)).steps)
+  checked(map_solids(take @steps, solid => solid.rotated(rotation)))
 }
 
 // This is the limit of `direction_from_degrees`.
@@ -111,7 +156,9 @@ const max_degrees = 1e15
 // Scales the shape about the origin, along with its blends and shells.
 pub fn Shape.scaled(self, factor: F64) -> Shape fails OutOfRange {
   check_length("a scale factor", factor)
-  checked(@steps.map(step => step.scaled(factor)))
+  steps = @steps.map(step => step.scaled(factor))
+  proof links_make_subtree(@steps, steps, 0, steps.size - 1, 0)
+  checked(steps)
 }
 
 fn Step.scaled(self, factor: F64) -> Step {
