@@ -55,6 +55,15 @@ internal fn Span.abs(self) -> Span {
 internal const max_length = 1e30
 internal const min_length = 1e-30
 
+internal spec fn is_length(length: F64) -> Bool { min_length <= length <= max_length }
+
+internal spec fn is_within(point: Vec, limit: F64) -> Bool {
+  -limit <= point.x <= limit and -limit <= point.y <= limit and -limit <= point.z <= limit
+}
+
+// This is true of each point of a grid, however far the grid is continued.
+internal spec fn is_in_range(point: Vec) -> Bool { is_within(point, 1e50) }
+
 // A number was refused, because it's NaN or isn't from `low` to `high`.
 pub data OutOfRange { name: Text, value: F64, low: F64, high: F64 }
 

@@ -1,4 +1,4 @@
-// Lemmas that rounding never swaps the order of two results.
+// Lemmas that rounding never swaps the order of two results, and that a length is never NaN.
 
 import ./geometry { length2, length3 }
 
@@ -54,4 +54,16 @@ internal proof fn length3_keeps_order(x: F64, y: F64, z: F64, big_x: F64, big_y:
   sums_keep_order(x * x, y * y, big_x * big_x, big_y * big_y)
   sums_keep_order(flat, z * z, big_flat, big_z * big_z)
   roots_keep_order(flat + z * z, big_flat + big_z * big_z)
+}
+
+internal proof fn length2_is_number(x: F64, y: F64) {
+  require not x.is_nan(), not y.is_nan()
+
+  claim length2(x, y) >= 0.0
+}
+
+internal proof fn length3_is_number(x: F64, y: F64, z: F64) {
+  require not x.is_nan(), not y.is_nan(), not z.is_nan()
+
+  claim length3(x, y, z) >= 0.0
 }

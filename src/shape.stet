@@ -5,15 +5,15 @@ part sampling, bounding, shape_proofs, tree_proofs
 import extra/space { Mat3 }
 import ./geometry {
   OutOfRange, Points, Region, Span, Vec, check_length, check_point, check_range, length2,
-  max_length,
+  is_in_range, is_length, max_length,
 }
 import ./rounding { at_most, length2_keeps_order }
-import ./solid { Form, Solid, solid_keeps_to_span }
+import ./solid { Form, Solid, solid_has_distance, solid_keeps_to_span }
 
 // The expression is a flat list in postfix order, and its value is that of the last step. Nothing
 // recurses over it, so a shape can be built from any number of parts.
 pub type Shape { steps: List<Step> }
-  claim is_tree(@steps)
+  claim is_tree(@steps) and are_valid(@steps)
 
 // A step that isn't a solid works on the step just before it. A join has a second operand, which is
 // `back` steps before it.
@@ -32,7 +32,23 @@ fn checked(take steps: List<Step>) -> Shape {
   Shape { steps }
 }
 
+spec fn are_valid(steps: [Step]) -> Bool {
+  every step in steps { step.is_valid() }
+}
+
+spec fn Step.is_valid(self) -> Bool {
+  match self {
+    :solid(solid) => solid.is_valid()
+    :invert => true
+    :grow(amount) => -max_length <= amount <= max_length
+    :hollow(thickness) => is_length(thickness)
+    :join(join) => join.blend == 0.0 or is_length(join.blend)
+  }
+}
+
 fn Step.check(self) {
+  claim succeeds == @is_valid()
+
   match self {
     :solid(solid) => solid.check()
     :invert => {}
@@ -67,7 +83,7 @@ fn invert_last(edit steps: List<Step>) {
   if steps.last() is some(:invert) { _ = steps.pop() } else { steps.push(:invert) }
 }
 
-fn map_solids(take steps: List<Step>, change: fn(Solid) -> Solid) -> List<Step> {
+inline fn map_solids(take steps: List<Step>, change: fn(Solid) -> Solid) -> List<Step> {
   proved require is_tree(steps)
 
   claim is_tree(result)

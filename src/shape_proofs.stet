@@ -1,6 +1,36 @@
-// Proves that a shape's distance keeps to its limits for a region.
+// Proves that a shape's distance is a number, and keeps to its limits for a region.
 
 part of shape
+
+internal proof fn shape_has_distance(shape: Shape, point: Vec) {
+  require is_in_range(point)
+
+  claim not shape.value(point).is_nan()
+
+  step_has_value(shape.steps, 0, shape.steps.size - 1, point)
+}
+
+proof fn step_has_value(steps: [Step], start: Int, at: Int, point: Vec) {
+  require is_subtree(steps, start, at), are_valid(steps), is_in_range(point)
+  decreases at
+
+  claim not value_of(steps, at, point).is_nan()
+
+  link = link_of(steps[at])
+  if link >= 1 { step_has_value(steps, start, at - link, point) }
+  if link > 1 { step_has_value(steps, at - link + 1, at - 1, point) }
+  prove steps[at].is_valid()
+  if steps[at] is :solid(solid) { solid_has_distance(solid, point) }
+  if steps[at] is :join(join) {
+    join_is_number(value_of(steps, at - link, point), value_of(steps, at - 1, point), join.blend)
+  }
+}
+
+proof fn join_is_number(a: F64, b: F64, blend: F64) {
+  require not a.is_nan(), not b.is_nan(), 0.0 <= blend <= max_length
+
+  claim not joined(a, b, blend).is_nan()
+}
 
 proof fn step_keeps_to_span(steps: [Step], at: Int, region: Region, point: Vec) {
   require region.has(point)

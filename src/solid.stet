@@ -4,20 +4,46 @@ part solid_proofs
 
 import vectors { vec2, vec3 }
 import extra/space { Mat3 }
-import ./geometry { Points, Region, Span, Vec, check_length, check_point, length2, length3 }
-import ./rounding { at_most, length2_keeps_order, length3_keeps_order, sums_keep_order }
+import ./geometry {
+  Points, Region, Span, Vec, check_length, check_point, is_in_range, is_length, is_within, length2,
+  length3, max_length,
+}
+import ./rounding {
+  at_most, length2_is_number, length2_keeps_order, length3_is_number, length3_keeps_order,
+  sums_keep_order,
+}
 
 // A cylinder has a radius and a height, and a torus has the radii of its ring and of its tube.
 pub type Form = sphere(F64) | box(Vec) | cylinder(F64, F64) | torus(F64, F64)
 
 // A form that has been placed in the world. `axes` has the directions of its own x, y and z.
 internal data Solid { form: Form, center: Vec, axes: Mat3<F64>, material: Int = 0 }
+  // The axes have a length of 1, apart from what rounding has added over many rotations.
+  where is_short(axes.x), is_short(axes.y), is_short(axes.z)
+
+fn is_short(axis: Vec) -> Bool {
+  -2.0 <= axis.x <= 2.0 and -2.0 <= axis.y <= 2.0 and -2.0 <= axis.z <= 2.0
+}
 
 internal fn Solid.new(form: Form) -> Solid {
   Solid { form, center: Vec.zero(), axes: Mat3.identity() }
 }
 
+internal spec fn Solid.is_valid(self) -> Bool {
+  is_within(@center, max_length) and @form.is_valid()
+}
+
+spec fn Form.is_valid(self) -> Bool {
+  match self {
+    :sphere(radius) => is_length(radius)
+    :box(size) => is_length(size.x) and is_length(size.y) and is_length(size.z)
+    :cylinder(a, b) | :torus(a, b) => is_length(a) and is_length(b)
+  }
+}
+
 internal fn Solid.check(self) {
+  claim succeeds == @is_valid()
+
   check_point("a coordinate of a solid's center", @center)
   match @form {
     :sphere(radius) => check_length("a sphere's radius", radius)

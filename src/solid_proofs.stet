@@ -1,6 +1,42 @@
-// Proves that a solid's distance keeps to its limits for a region.
+// Proves that a solid's distance is a number, and keeps to its limits for a region.
 
 part of solid
+
+internal proof fn solid_has_distance(solid: Solid, point: Vec) {
+  require solid.is_valid(), is_in_range(point)
+
+  claim not solid.distance(point).is_nan()
+
+  offset = point - solid.center
+  along_is_number(solid.axes.x, offset)
+  along_is_number(solid.axes.y, offset)
+  along_is_number(solid.axes.z, offset)
+  form_has_distance(solid.form, solid.to_local(point).abs())
+}
+
+proof fn form_has_distance(form: Form, p: Vec) {
+  require form.is_valid(), is_within(p, 1e52)
+
+  claim not form.distance(p).is_nan()
+
+  length2_is_number(p.x, p.y)
+  match form {
+    :sphere(_) => length3_is_number(p.x, p.y, p.z)
+    :box(size) => {
+      faces = p - size * 0.5
+      length3_is_number(max(faces.x, 0.0), max(faces.y, 0.0), max(faces.z, 0.0))
+    }
+    :cylinder(radius, height) =>
+      length2_is_number(max(length2(p.x, p.y) - radius, 0.0), max(p.z - height * 0.5, 0.0))
+    :torus(ring, _) => length2_is_number((length2(p.x, p.y) - ring).abs(), p.z)
+  }
+}
+
+proof fn along_is_number(axis: Vec, offset: Vec) {
+  require is_short(axis), is_within(offset, 1e51)
+
+  claim -1e52 <= along(axis, offset) <= 1e52
+}
 
 internal proof fn solid_keeps_to_span(solid: Solid, region: Region, point: Vec) {
   require region.has(point)
