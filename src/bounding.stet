@@ -2,11 +2,20 @@
 
 part of shape
 
-// A shape's distance keeps to `span` throughout some region, rounding included. `spans` has such
+// A shape's distance keeps to `span` throughout `region`, rounding included. `spans` has such
 // limits for each of its steps.
-internal type Bounds { internal readonly span: Span, spans: List<Span> }
+internal type Bounds {
+  internal readonly span: Span,
+  internal readonly region: ProofOnly<Region>,
+  spans: List<Span>,
+}
+
+internal spec fn Bounds.are_for(self, shape: Shape) -> Bool {
+  are_spans(@spans, shape.steps, @region)
+}
 
 internal fn Shape.bounds(self, region: Region) -> Bounds {
+  claim identical(result.region, region) and result.are_for(self)
   claim every point: Vec {
     if region.has(point) { result.span.admits(@value(point)) }
   }
@@ -32,7 +41,7 @@ internal fn Shape.bounds(self, region: Region) -> Bounds {
     if region.has(point) { step_keeps_to_span(@steps, @steps.size - 1, region, point) }
   }
 
-  Bounds { span: spans[spans.size - 1], spans }
+  Bounds { span: spans[spans.size - 1], region: proof_only(region), spans }
 }
 
 fn hollowed_span(span: Span, thickness: F64) -> Span {
@@ -80,11 +89,22 @@ fn joined_extent(a: Extent, b: Extent) -> Extent {
 // Returns a shape that has exactly the same samples in the region that `bounds` is for, but without
 // the parts that can't affect them. So a block's cost depends only on the parts that are near it.
 internal fn Shape.pruned(self, bounds: Bounds) -> Shape {
+  proved require bounds.are_for(self), is_usable(bounds.region)
+
+  claim every point: Vec {
+    if bounds.region.has(point) { identical(result.value(point), @value(point)) }
+  }
+
   ceilings = @ceilings(bounds.spans)
 
   // `new_places` says where in the pruned shape each step's value is.
   var kept = List<Step>(), new_places = List.filled(@steps.size, 0)
   for at, step in @steps {
+    invariant identical(kept, kept_of(@steps, ceilings, at))
+    invariant every i in 0..at {
+      ceilings[i] is none or new_places[i] == kept_of(@steps, ceilings, i + 1).size - 1
+    }
+
     if ceilings[at] is none { continue }
 
     match step {
@@ -98,6 +118,7 @@ internal fn Shape.pruned(self, bounds: Bounds) -> Shape {
     new_places[at] = kept.size - 1
   }
 
+  proof pruning_keeps_values(@steps, bounds.spans, ceilings, bounds.region)
   Shape { steps: kept }
 }
 
@@ -106,22 +127,35 @@ internal fn Shape.pruned(self, bounds: Bounds) -> Shape {
 // and for all that such a step is made of. Ceilings are handed down through nested joins, so a part
 // is compared with a whole union, in whatever order that was built.
 fn Shape.ceilings(self, spans: [Span]) -> List<F64?> {
+  proved require spans.size == @steps.size
+
+  claim are_ceilings(result, @steps, spans)
+
+  proof links_nest(@steps, 0, @steps.size - 1)
   var ceilings = List<F64?>.filled(@steps.size, none)
   ceilings[@steps.size - 1] = F64.infinity()
   for at, step in reverse @steps {
+    invariant ceilings.size == @steps.size
+      and identical(ceilings[@steps.size - 1], some(F64.infinity()))
+    invariant every i in at..@steps.size { is_handed_down(ceilings, @steps, spans, i) }
+    invariant every i in 0..at { has_no_operands(ceilings, @steps, i) }
+
     own = ceilings[at] else continue
     match step {
       :solid(_) => {}
       :invert | :grow(_) | :hollow(_) => ceilings[at - 1] = F64.infinity()
       :join(join) => {
-        nearer_high = min(spans[at - join.back].high, spans[at - 1].high)
-        ceiling = max(min(own, nearer_high), join.blend)
-        for operand in [at - join.back, at - 1] {
-          if spans[operand].low <= ceiling { ceilings[operand] = ceiling }
-        }
+        (first, second) = (spans[at - join.back], spans[at - 1])
+        ceiling = max(min(own, min(first.high, second.high)), join.blend)
+        ceilings[at - join.back] = unless_above(first, ceiling)
+        ceilings[at - 1] = unless_above(second, ceiling)
       }
     }
   }
 
   ceilings
+}
+
+fn unless_above(span: Span, ceiling: F64) -> F64? {
+  if span.low > ceiling { none } else { ceiling }
 }

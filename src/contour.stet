@@ -2,7 +2,7 @@
 
 import parallel
 import ./cutoff { Side }
-import ./grid { Block, Grid, Index, block_region_has_point }
+import ./grid { Block, Grid, Index }
 import ./mesh { Mesh, Quad, are_in_their_cells }
 import ./patch { Edge, Patch, patch_size }
 import ./shape { Shape }
@@ -57,12 +57,6 @@ fn narrowed(shape: Shape, grid: Grid, block: Block) -> Shape? {
       or every at: Index {
         if block.has(at) { not (shape.value(grid.point(at)) >= 0.0) }
       }
-  }
-
-  prove every at: Index {
-    if block.has(at) { grid.block_region(block).has(grid.point(at)) }
-  } by {
-    if block.has(at) { block_region_has_point(grid, block, at) }
   }
 
   bounds = shape.bounds(grid.block_region(block))

@@ -64,6 +64,10 @@ internal spec fn is_within(point: Vec, limit: F64) -> Bool {
 // This is true of each point of a grid, however far the grid is continued.
 internal spec fn is_in_range(point: Vec) -> Bool { is_within(point, 1e50) }
 
+internal spec fn is_usable(region: Region) -> Bool {
+  region.has(region.low) and is_in_range(region.low) and is_in_range(region.high)
+}
+
 // A number was refused, because it's NaN or isn't from `low` to `high`.
 pub data OutOfRange { name: Text, value: F64, low: F64, high: F64 }
 

@@ -1,7 +1,9 @@
 // The grid of cells that divides up a region.
 
 import vectors { Axis, vec3 }
-import ./geometry { OutOfRange, Region, Vec, check_point, check_range, max_length, min_length }
+import ./geometry {
+  OutOfRange, Region, Vec, check_point, check_range, is_in_range, is_usable, max_length, min_length,
+}
 
 // Numbers a grid point along x, y and z, from 0 at the region's low corner. A cell has the index of
 // its lowest corner.
@@ -52,7 +54,12 @@ pub fn Grid.new(region: Region, cell_size: F64) -> Grid fails OutOfRange {
 
 // Returns where a plane of the grid meets an axis. The planes go on past the region, both ways.
 internal fn Grid.plane(self, axis: Axis, number: Int) -> F64 {
+  claim -1e50 <= result <= 1e50
+
   (low, high) = (@region.low.component(axis), @region.high.component(axis))
+  prove fits(low, high, @cells[axis], @cell_size)
+  proof step_is_in_range(low, @cell_size, number)
+  proof if number >= @cells[axis] { step_is_in_range(high, @cell_size, number - @cells[axis]) }
   if number < @cells[axis] {
     low + F64(number) * @cell_size
   } else {
@@ -61,6 +68,8 @@ internal fn Grid.plane(self, axis: Axis, number: Int) -> F64 {
 }
 
 pub fn Grid.point(self, index: Index) -> Vec {
+  claim is_in_range(result)
+
   vec3(@plane(0, index[0]), @plane(1, index[1]), @plane(2, index[2]))
 }
 
@@ -74,6 +83,7 @@ pub fn Grid.cell_region(self, cell: Index) -> Region {
 
 // The grid points from `low` to `high`, including both, and the cells between them.
 internal data Block { low: Index, high: Index }
+  where low[0] <= high[0], low[1] <= high[1], low[2] <= high[2]
 
 internal spec fn Block.has(self, point: Index) -> Bool {
   every axis in 0..3 { @low[axis] <= point[axis] <= @high[axis] }
@@ -82,6 +92,14 @@ internal spec fn Block.has(self, point: Index) -> Bool {
 internal fn Grid.whole(self) -> Block { Block { low: [0, 0, 0], high: @cells } }
 
 internal fn Grid.block_region(self, block: Block) -> Region {
+  claim is_usable(result)
+  claim every at: Index {
+    if block.has(at) { result.has(@point(at)) }
+  } by {
+    if block.has(at) { block_region_has_point(self, block, at) }
+  }
+
+  proof points_are_in_order(self, block.low, block.high)
   Region { low: @point(block.low), high: @point(block.high) }
 }
 
@@ -112,10 +130,10 @@ internal fn shifted(index: Index, axis: Axis, amount: Int) -> Index {
   moved
 }
 
-internal proof fn block_region_has_point(grid: Grid, block: Block, point: Index) {
+proof fn block_region_has_point(grid: Grid, block: Block, point: Index) {
   require block.has(point)
 
-  claim grid.block_region(block).has(grid.point(point))
+  claim Region { low: grid.point(block.low), high: grid.point(block.high) }.has(grid.point(point))
 
   points_are_in_order(grid, block.low, point)
   points_are_in_order(grid, point, block.high)
@@ -156,4 +174,11 @@ proof fn steps_are_in_order(start: F64, step: F64, a: Int, b: Int) {
 
   claim start + F64(a) * step <= start + F64(b) * step
   claim if a == 0 { start <= start + F64(b) * step }
+}
+
+proof fn step_is_in_range(start: F64, step: F64, count: Int) {
+  require -max_length <= start <= max_length, 0.0 < step <= max_length
+  require Int.min_value() <= count <= Int.max_value()
+
+  claim -1e50 <= start + F64(count) * step <= 1e50
 }

@@ -1,11 +1,11 @@
 // A shape is an expression that gives each point's distance to a surface, negative inside.
 
-part sampling, bounding, shape_proofs, tree_proofs
+part sampling, bounding, shape_proofs, tree_proofs, pruning_proofs
 
 import extra/space { Mat3 }
 import ./geometry {
   OutOfRange, Points, Region, Span, Vec, check_length, check_point, check_range, length2,
-  is_in_range, is_length, max_length,
+  is_in_range, is_length, is_usable, max_length,
 }
 import ./rounding { at_most, length2_keeps_order }
 import ./solid { Form, Solid, solid_has_distance, solid_keeps_to_span }

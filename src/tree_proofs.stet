@@ -92,3 +92,20 @@ proof fn inverse_is_subtree(steps: [Step], start: Int) {
 
   prefix_is_kept(steps, inverse, start, min(steps.size, inverse.size) - 1)
 }
+
+// No link crosses another or ends where another does, so no step is an operand of two others.
+proof fn links_nest(steps: [Step], start: Int, at: Int) {
+  require is_subtree(steps, start, at)
+  decreases at
+
+  claim every i in start..at + 1 { 0 <= link_of(steps[i]) <= i - start }
+  claim every i in start..at + 1 {
+    every j in start..i {
+      if i - link_of(steps[i]) < j { i - link_of(steps[i]) < j - link_of(steps[j]) }
+    }
+  }
+
+  link = link_of(steps[at])
+  if link >= 1 { links_nest(steps, start, at - link) }
+  if link > 1 { links_nest(steps, at - link + 1, at - 1) }
+}
