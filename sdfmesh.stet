@@ -45,6 +45,14 @@ pub fn torus(ring_radius: F64, tube_radius: F64) -> Shape fails OutOfRange {
 // Returns the closed mesh of a shape, or fails with CutOff if the shape doesn't fit in the region.
 pub fn mesh(subject: Shape, region: Region, cell_size: F64) -> Mesh fails OutOfRange | CutOff {
   claim if succeeds { meshes.are_in_their_cells(result.vertices, result.grid) }
+  claim if succeeds { identical(result.grid, Grid(region, cell_size)) }
+  claim if succeeds {
+    cutoff.are_all_cuts([], subject, result.grid) and result.cut_sides.is_empty()
+  }
+
+  claim if fails CutOff(cut) {
+    cutoff.are_all_cuts(cut.sides, subject, Grid(region, cell_size))
+  }
 
   cells = Grid(region, cell_size)
   sides = cutoff.cut_sides(subject, cells)
@@ -59,6 +67,8 @@ pub fn mesh(subject: Shape, region: Region, cell_size: F64) -> Mesh fails OutOfR
 pub fn mesh_clipped(subject: Shape, region: Region, cell_size: F64, skip_empty: Bool = true) -> Mesh
     fails OutOfRange {
   claim if succeeds { meshes.are_in_their_cells(result.vertices, result.grid) }
+  claim if succeeds { identical(result.grid, Grid(region, cell_size)) }
+  claim if succeeds { cutoff.are_all_cuts(result.cut_sides, subject, result.grid) }
 
   cells = Grid(region, cell_size)
   contour.contour(subject, cells, cutoff.cut_sides(subject, cells), skip_empty)

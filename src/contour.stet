@@ -9,6 +9,7 @@ import ./shape { Shape }
 
 pub fn contour(shape: Shape, grid: Grid, take cut_sides: List<Side>, skip_empty: Bool) -> Mesh {
   claim identical(result.grid, grid) and are_in_their_cells(result.vertices, grid)
+  claim result.cut_sides == cut_sides
 
   patches = patches_in(shape, grid, grid.whole(), skip_empty)
   quads = quads_of(patches)

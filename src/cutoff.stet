@@ -4,8 +4,8 @@
 // without a trace. So the grid is continued outward, and searched for a point inside the shape.
 
 import vectors { Axis }
-import ./geometry { Region, with_component }
-import ./grid { Block, Grid }
+import ./geometry { Region, Vec, with_component }
+import ./grid { Block, Grid, Index, planes_are_in_order }
 import ./shape { Shape }
 
 pub table Side | axis: Axis | is_high: Bool {
@@ -34,12 +34,43 @@ const max_blocks = 1_000_000
 // part could hide there. So what's beyond is only ruled out as a whole.
 const max_cells_outside = 1 << 48
 
+// Whether `sides` has each side that the shape has a grid point on or past. Outside the region,
+// this only covers the shape's reach.
+pub spec fn are_all_cuts(sides: [Side], shape: Shape, grid: Grid) -> Bool {
+  every side: Side {
+    sides.has(side) or is_uncut(shape, grid, shape.reach(), side)
+  }
+}
+
+spec fn is_uncut(shape: Shape, grid: Grid, reach: Region, side: Side) -> Bool {
+  every at: Index {
+    if is_on_or_past(grid, side, at) and (grid.whole().has(at) or reach.has(grid.point(at))) {
+      not shape.has(grid.point(at))
+    }
+  }
+}
+
+spec fn is_on_or_past(grid: Grid, side: Side, at: Index) -> Bool {
+  match side {
+    :low_x => at[0] <= 0
+    :low_y => at[1] <= 0
+    :low_z => at[2] <= 0
+    :high_x => at[0] >= grid.cells[0]
+    :high_y => at[1] >= grid.cells[1]
+    :high_z => at[2] >= grid.cells[2]
+  }
+}
+
 pub fn cut_sides(shape: Shape, grid: Grid) -> List<Side> {
+  claim are_all_cuts(result, shape, grid)
+
   reach = shape.reach()
   Side.all.filter(side => is_cut(shape, grid, reach, side, max_blocks))
 }
 
 fn is_cut(shape: Shape, grid: Grid, reach: Region, side: Side, block_limit: Size) -> Bool {
+  claim result or is_uncut(shape, grid, reach, side)
+
   searched = continued(grid, reach)
   var block = copy searched
   if side.is_high {
@@ -51,18 +82,38 @@ fn is_cut(shape: Shape, grid: Grid, reach: Region, side: Side, block_limit: Size
   var blocks_left = block_limit
   if not is_clear(shape, grid, block, edit blocks_left) { return true }
 
-  outside = beyond(grid.region, reach, side)
-  Side.all.any(
-    far_side => not is_ruled_out(shape, beyond(grid.block_region(searched), outside, far_side))
-  )
+  (walls, outside) =
+    (grid.block_region(searched), beyond(grid.block_region(grid.whole()), reach, side))
+  for far_side in Side.all {
+    if not is_ruled_out(shape, beyond(walls, outside, far_side)) { return true }
+  }
+
+  prove every at: Index {
+    if is_on_or_past(grid, side, at) and reach.has(grid.point(at)) { not shape.has(grid.point(at)) }
+  } by {
+    if is_on_or_past(grid, side, at) and reach.has(grid.point(at)) and not searched.has(at) {
+      is_beyond(grid, grid.whole(), reach, side, at)
+      is_beyond(grid, searched, outside, side_passed(searched, at), at)
+    }
+  }
+
+  false
 }
 
 fn is_ruled_out(shape: Shape, region: Region) -> Bool {
+  claim every point: Vec {
+    if result and region.has(point) { not shape.has(point) }
+  }
+
   not region.has(region.low) or shape.bounds(region).span.low >= 0.0
 }
 
 // Returns the grid, continued outward until it's clear of `reach` or gets to its limit.
 fn continued(grid: Grid, reach: Region) -> Block {
+  claim every axis in 0..3 {
+    result.low[axis] <= 0 and result.high[axis] >= grid.cells[axis]
+  }
+
   var block = grid.whole()
   for axis in 0..3 {
     block.low[axis] -= cells_to_cover(grid, (grid.region.low - reach.low).component(axis))
@@ -88,8 +139,11 @@ fn beyond(walls: Region, region: Region, side: Side) -> Region {
   }
 }
 
-// Returns true only if none of the block's points is inside the shape.
 fn is_clear(shape: Shape, grid: Grid, block: Block, edit blocks_left: Size) -> Bool {
+  claim every at: Index {
+    if result and block.has(at) { not shape.has(grid.point(at)) }
+  }
+
   if blocks_left == 0 { return false }
   blocks_left -= 1
 
@@ -109,6 +163,8 @@ fn is_clear(shape: Shape, grid: Grid, block: Block, edit blocks_left: Size) -> B
 
 // Divides a block's points in two, across its longest side.
 fn halves(block: Block) -> (Block, Block) {
+  claim every at: Index { block.has(at) == (result.0.has(at) or result.1.has(at)) }
+
   var axis: Axis = 0
   for other in 1..3 {
     if block.cells_along(other) > block.cells_along(axis) { axis = other }
@@ -118,4 +174,29 @@ fn halves(block: Block) -> (Block, Block) {
   lower.high[axis] = block.low[axis] + block.cells_along(axis) / 2
   upper.low[axis] = lower.high[axis] + 1
   (lower, upper)
+}
+
+// Returns a side of a block that a point outside it is past.
+spec fn side_passed(block: Block, at: Index) -> Side {
+  if at[0] < block.low[0] { return :low_x }
+  if at[1] < block.low[1] { return :low_y }
+  if at[2] < block.low[2] { return :low_z }
+  if at[0] > block.high[0] { :high_x } else if at[1] > block.high[1] { :high_y } else { :high_z }
+}
+
+proof fn is_beyond(grid: Grid, block: Block, region: Region, side: Side, at: Index) {
+  require region.has(grid.point(at))
+  require if side.is_high {
+    at[side.axis] >= block.high[side.axis]
+  } else {
+    at[side.axis] <= block.low[side.axis]
+  }
+
+  claim beyond(grid.block_region(block), region, side).has(grid.point(at))
+
+  if side.is_high {
+    planes_are_in_order(grid, side.axis, block.high[side.axis], at[side.axis])
+  } else {
+    planes_are_in_order(grid, side.axis, at[side.axis], block.low[side.axis])
+  }
 }

@@ -35,6 +35,10 @@ const sliver = 1e-3
 const finest_cell = 1e-11
 
 pub fn Grid.new(region: Region, cell_size: F64) -> Grid fails OutOfRange {
+  claim if succeeds {
+    identical(result.region, region) and identical(result.cell_size, cell_size)
+  }
+
   check_point("a coordinate of the region", region.low)
   check_point("a coordinate of the region", region.high)
   farthest = max(region.low.max_abs_component(), region.high.max_abs_component())
@@ -151,7 +155,7 @@ proof fn points_are_in_order(grid: Grid, a: Index, b: Index) {
   planes_are_in_order(grid, 2, a[2], b[2])
 }
 
-proof fn planes_are_in_order(grid: Grid, axis: Axis, a: Int, b: Int) {
+internal proof fn planes_are_in_order(grid: Grid, axis: Axis, a: Int, b: Int) {
   require Int.min_value() <= a <= b <= Int.max_value()
 
   claim grid.plane(axis, a) <= grid.plane(axis, b)
