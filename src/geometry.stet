@@ -34,6 +34,14 @@ internal fn Region.widened(self, margin: F64) -> Region {
 // Many points, with a list for each coordinate so that loops over them can be vectorized.
 internal data Points { xs: List<F64> = [], ys: List<F64> = [], zs: List<F64> = [] }
 
+internal spec fn Points.has_size(self, size: Int) -> Bool {
+  @xs.size == size and @ys.size == size and @zs.size == size
+}
+
+internal spec fn Points.at(self, i: Int) -> Vec {
+  vec3(@xs.get(i) else 0.0, @ys.get(i) else 0.0, @zs.get(i) else 0.0)
+}
+
 internal fn Points.push(edit self, point: Vec) {
   @xs.push(point.x)
   @ys.push(point.y)

@@ -40,26 +40,63 @@ fn Shape.evaluate(self, point: Vec, edit values: List<F64>) {
 // Returns exactly what `distance` does for each point, but takes all of them through each step at
 // once. It only keeps the values that later steps still need.
 internal simd fn Shape.distances(self, points: Points) -> List<F64> {
+  claim result.size == points.xs.size
+  claim every i, distance in result { identical(distance, @value(points.at(i))) }
+
   var stack = List<List<F64>>()
-  for step in @steps {
+  for at, step in @steps {
+    invariant stack.size == pending_after(@steps, at).size
+    invariant every k in 0..stack.size {
+      are_values(stack[k], @steps, pending_after(@steps, at)[k], points)
+    }
+
+    proof operands_are_pending(@steps, 0, @steps.size - 1)
+    prove has_operands_on_top(@steps, at)
     top = stack.size - 1
+    prove link_of(step) < 1 or are_values(stack[top], @steps, at - 1, points)
+    prove link_of(step) < 2 or are_values(stack[top - 1], @steps, at - link_of(step), points)
     match step {
       :solid(solid) => stack.push(solid.distances(points))
-      :invert => for edit value in stack[top] { value = -value }
-      :grow(amount) => for edit value in stack[top] { value -= amount }
-      :hollow(thickness) => for edit value in stack[top] { value = hollowed(value, thickness) }
+      :invert => invert_all(edit stack[top])
+      :grow(amount) => grow_all(edit stack[top], amount)
+      :hollow(thickness) => hollow_all(edit stack[top], thickness)
       :join(join) => {
         second = stack.remove(top)
         join_all(edit stack[top - 1], second, join.blend)
       }
     }
+
+    prove are_values(stack[stack.size - 1], @steps, at, points)
   }
 
+  proof operands_are_pending(@steps, 0, @steps.size - 1)
   stack.remove(0)
+}
+
+inline fn invert_all(edit values: [F64]) {
+  claim every i in 0..values.size { identical(values[i], -(old values)[i]) }
+
+  for edit value in values { value = -value }
+}
+
+inline fn grow_all(edit values: [F64], amount: F64) {
+  claim every i in 0..values.size { identical(values[i], (old values)[i] - amount) }
+
+  for edit value in values { value -= amount }
+}
+
+inline fn hollow_all(edit values: [F64], thickness: F64) {
+  claim every i in 0..values.size { identical(values[i], hollowed((old values)[i], thickness)) }
+
+  for edit value in values { value = hollowed(value, thickness) }
 }
 
 inline fn join_all(edit first: [F64], second: [F64], blend: F64) {
   require first.size == second.size
+
+  claim every i in 0..first.size {
+    identical(first[i], joined((old first)[i], second[i], blend))
+  }
 
   // With the blend as a constant, the first loop has no square roots.
   if blend == 0.0 {

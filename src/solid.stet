@@ -88,6 +88,9 @@ internal fn Solid.distance(self, point: Vec) -> F64 { @form.distance(@to_local(p
 
 // Returns `distance` for each point. Each form has a loop of its own, which is then vectorized.
 internal simd fn Solid.distances(self, points: Points) -> List<F64> {
+  claim result.size == points.xs.size
+  claim every i, distance in result { identical(distance, @distance(points.at(i))) }
+
   match @form {
     :sphere(radius) => @distances_to(:sphere(radius), points)
     :box(size) => @distances_to(:box(size), points)
@@ -98,6 +101,11 @@ internal simd fn Solid.distances(self, points: Points) -> List<F64> {
 
 inline fn Solid.distances_to(self, form: Form, points: Points) -> List<F64> {
   require points.ys.size == points.xs.size, points.zs.size == points.xs.size
+
+  claim result.size == points.xs.size
+  claim every i, distance in result {
+    identical(distance, form.distance(@to_local(points.at(i)).abs()))
+  }
 
   var distances = List.filled(points.xs.size, 0.0)
   for i in 0..distances.size {

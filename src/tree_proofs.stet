@@ -109,3 +109,40 @@ proof fn links_nest(steps: [Step], start: Int, at: Int) {
   if link >= 1 { links_nest(steps, start, at - link) }
   if link > 1 { links_nest(steps, at - link + 1, at - 1) }
 }
+
+// The steps among the first `count` whose values haven't been used yet, oldest first.
+spec fn pending_after(steps: [Step], count: Int) -> [Int] {
+  decreases max(count, 0)
+
+  if not (0 < count <= steps.size) { return [] }
+
+  before = pending_after(steps, count - 1)
+  used = min(max(link_of(steps[count - 1]), 0), 2)
+  before[..max(before.size - used, 0)] + [count - 1]
+}
+
+spec fn has_operands_on_top(steps: [Step], at: Int) -> Bool {
+  require 0 <= at < steps.size
+
+  (pending, link) = (pending_after(steps, at), link_of(steps[at]))
+  0 <= link <= at
+    and (link < 1 or (pending.size >= 1 and pending[pending.size - 1] == at - 1))
+    and (link < 2 or (pending.size >= 2 and pending[pending.size - 2] == at - link))
+}
+
+proof fn operands_are_pending(steps: [Step], start: Int, at: Int) {
+  require is_subtree(steps, start, at)
+  decreases at
+
+  claim pending_after(steps, at + 1) == pending_after(steps, start) + [at]
+  claim every i in start..at + 1 { has_operands_on_top(steps, i) }
+
+  link = link_of(steps[at])
+  if link >= 1 { operands_are_pending(steps, start, at - link) }
+  if link > 1 { operands_are_pending(steps, at - link + 1, at - 1) }
+}
+
+spec fn are_values(values: [F64], steps: [Step], at: Int, points: Points) -> Bool {
+  values.size == points.xs.size
+    and every i in 0..values.size { identical(values[i], value_of(steps, at, points.at(i))) }
+}
