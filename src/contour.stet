@@ -4,7 +4,7 @@ import parallel
 import ./cutoff { Side }
 import ./grid { Block, Grid, Index }
 import ./mesh { Mesh, Quad, are_in_their_cells }
-import ./patch { Edge, Patch, patch_size }
+import ./patch { Face, Patch, patch_size }
 import ./shape { Shape }
 
 pub fn contour(shape: Shape, grid: Grid, take cut_sides: List<Side>, skip_empty: Bool) -> Mesh {
@@ -74,17 +74,17 @@ fn quads_of(patches: [Patch]) -> List<Quad> {
     first_vertex += patch.vertices.size
   }
 
-  parallel.map(patches, patch => patch.edges.map(edge => quad_of(edge, patches, entries))).flatten()
+  parallel.map(patches, patch => patch.faces.map(face => quad_of(face, patches, entries))).flatten()
 }
 
-fn quad_of(edge: Edge, patches: [Patch], entries: Map<Index, Entry>) -> Quad {
+fn quad_of(face: Face, patches: [Patch], entries: Map<Index, Entry>) -> Quad {
   var corners = [0; 4]
-  for i, cell in edge.cells() {
+  for i, cell in face.edge.cells() {
     corners[i] =
       find_vertex(cell, patches, entries) else panic("each cell around a crossed edge has a vertex")
   }
 
-  Quad { corners, material: edge.material }
+  Quad { corners, material: face.material }
 }
 
 fn find_vertex(cell: Index, patches: [Patch], entries: Map<Index, Entry>) -> Int? {

@@ -1,27 +1,32 @@
 // Contours one small block of the grid, without looking at its neighbors.
 
+part patch_proofs
+
 import vectors { Axis }
 import ./crossing { Crossing, End }
+import ./edges { Edge }
 import ./fit
 import ./geometry { Points }
-import ./grid { Block, Grid, Index, shifted }
+import ./grid { Block, Grid, Index }
 import ./mesh { Vertex, are_in_their_cells }
+import ./rules { needs_quad, needs_vertex }
 import ./shape { Scratch, Shape }
 
 // A patch is at most this many cells along each side.
 internal const patch_size = 8
 
-// An interior edge whose ends differ in sign. It runs from `start` to the next point along `axis`.
-internal data Edge { start: Index, axis: Axis, starts_inside: Bool, material: Int }
+// What becomes a quad: an interior edge whose ends differ in sign, and the material there.
+internal data Face { edge: Edge, material: Int }
 
 // A patch has the edges that start at its cells' lowest corners, so no edge is in two patches.
 // `places` says where in `vertices` each slot's vertex is, counting from 1.
 internal type Patch {
   internal readonly block: Block,
-  internal readonly vertices: List<Vertex> = [],
-  internal readonly edges: List<Edge> = [],
-  places: List<u16> = List.filled(slots, 0),
+  internal readonly vertices: List<Vertex>,
+  internal readonly faces: List<Face>,
+  places: List<u16>,
 }
+  claim are_places(@places, @vertices, @block)
 
 // Returns the lowest corner of the patch that has a cell.
 internal fn corner_of(cell: Index) -> Index {
@@ -32,6 +37,10 @@ internal fn corner_of(cell: Index) -> Index {
 
 // Returns where in `vertices` the vertex of one of the patch's cells is, if it has one.
 internal fn Patch.find_vertex(self, cell: Index) -> Int? {
+  claim if has_slot(@block, cell) and result is some(i) {
+    0 <= i < @vertices.size and @vertices[i].cell == cell
+  }
+
   place = @places[slot_of(@block, cell)]
   if place == 0 { none } else { Int(place) - 1 }
 }
@@ -45,18 +54,105 @@ fn slot_of(block: Block, point: Index) -> Int {
   ((point[2] - block.low[2]) * side + point[1] - block.low[1]) * side + point[0] - block.low[0]
 }
 
+// A block that's cut short by the region has some slots to spare, whose points are outside it.
+fn point_at(block: Block, slot: Size) -> Index {
+  claim if slot < slots { has_slot(block, result) and slot_in(block, result) == slot }
+
+  [
+    block.low[0] + slot % side,
+    block.low[1] + slot / side % side,
+    block.low[2] + slot / (side * side),
+  ]
+}
+
 // `places` says where in `found` each edge's crossing is, counting from 1. It's 0 if there's none.
-type Crossings { found: List<Crossing> = [], places: [[u16; 3]; slots] = [[0; 3]; slots] }
+type Crossings {
+  found: List<Crossing> = [],
+  places: [[u16; 3]; slots] = [[0; 3]; slots],
+  faces: List<Face> = [],
+}
 
 internal fn contour(shape: Shape, grid: Grid, block: Block) -> Patch {
+  proved require is_patch(block, grid)
+
   claim are_in_their_cells(result.vertices, grid)
+  claim every edge: Edge {
+    faces_on(result.faces, edge)
+      == Int(block.has_cell(edge.start) and needs_quad(edge, shape, grid))
+  }
+
+  claim every cell: Index {
+    vertices_in(result.vertices, cell)
+      == Int(block.has_cell(cell) and needs_vertex(cell, shape, grid))
+  }
 
   distances = shape.distances(points_of(grid, block))
+  prove are_signs(distances, shape, grid, block)
+  crossings = find_crossings(shape, grid, block, distances)
 
-  var patch = Patch { block }, crossings = Crossings {}, scratch = Scratch()
-  each_point(block, start => {
-    slot = slot_of(block, start)
+  var vertices = List<Vertex>(), places = List.filled(slots, u16(0)), around = List<Crossing>()
+  for slot in 0..slots {
+    invariant are_in_their_cells(vertices, grid) and are_places(places, vertices, block)
+    invariant every cell: Index {
+      vertices_in(vertices, cell) == Int(
+        block.has_cell(cell)
+          and slot_in(block, cell) < slot
+          and is_mixed(distances, slot_in(block, cell))
+      )
+    }
+
+    cell = point_at(block, slot)
+    if not block.has_cell(cell) { continue }
+
+    crossings.gather(slot, edit around)
+    proof crossed_cell_is_mixed(crossings.places, distances, block, cell)
+    if not around.is_empty() {
+      vertices.push(Vertex { position: fit.vertex(around, grid.cell_region(cell)), cell })
+      places[slot] = u16(vertices.size)
+    }
+  }
+
+  proof signs_decide(distances, shape, grid, block)
+  Patch { block, vertices, faces: take crossings.faces, places }
+}
+
+// Returns a point for each slot.
+fn points_of(grid: Grid, block: Block) -> Points {
+  claim are_points(result, grid, block, slots)
+
+  var points = Points {}
+  for z in 0..side {
+    invariant are_points(points, grid, block, z * side * side)
+
+    for y in 0..side {
+      invariant are_points(points, grid, block, (z * side + y) * side)
+
+      for x in 0..side {
+        invariant are_points(points, grid, block, (z * side + y) * side + x)
+
+        points.push(grid.point([block.low[0] + x, block.low[1] + y, block.low[2] + z]))
+      }
+    }
+  }
+
+  points
+}
+
+fn find_crossings(shape: Shape, grid: Grid, block: Block, distances: [F64]) -> Crossings {
+  proved require is_patch(block, grid), distances.size == slots
+
+  claim result.are_done(distances, block, slots * 3)
+
+  var crossings = Crossings {}, scratch = Scratch()
+  for slot in 0..slots {
+    invariant crossings.are_done(distances, block, slot * 3)
+
+    start = point_at(block, slot)
+    if start[0] > block.high[0] or start[1] > block.high[1] or start[2] > block.high[2] { continue }
+
     for axis in 0..3 {
+      invariant crossings.are_done(distances, block, slot * 3 + axis)
+
       if start[axis] == block.high[axis] { continue }
 
       (near, far) = (distances[slot], distances[slot + strides[axis]])
@@ -65,47 +161,14 @@ internal fn contour(shape: Shape, grid: Grid, block: Block) -> Patch {
       found = find_crossing(shape, grid, start, axis, near, far, edit scratch)
       crossings.found.push(found)
       crossings.places[slot][axis] = u16(crossings.found.size)
-      if has_cell(block, start) and is_interior(start, axis) {
-        patch.edges.push(Edge { start, axis, starts_inside: near < 0.0, material: found.material })
+      if block.has_cell(start) and is_interior(start, axis) {
+        edge = Edge { start, axis, starts_inside: near < 0.0 }
+        crossings.faces.push(Face { edge, material: found.material })
       }
     }
-  })
-
-  var around = List<Crossing>()
-  each_point(block, cell => {
-    invariant are_in_their_cells(patch.vertices, grid)
-
-    if not has_cell(block, cell) { return }
-
-    crossings.gather(slot_of(block, cell), edit around)
-    if not around.is_empty() {
-      patch.vertices.push(Vertex { position: fit.vertex(around, grid.cell_region(cell)), cell })
-      patch.places[slot_of(block, cell)] = u16(patch.vertices.size)
-    }
-  })
-
-  patch
-}
-
-// Returns a point for each slot. A block that's cut short by the region has some to spare.
-fn points_of(grid: Grid, block: Block) -> Points {
-  var points = Points {}
-  high = [block.low[0] + patch_size, block.low[1] + patch_size, block.low[2] + patch_size]
-  each_point(Block { ..block, high }, index => points.push(grid.point(index)))
-  points
-}
-
-inline fn each_point(block: Block, visit: fn(Index)) {
-  for z in block.low[2]..=block.high[2] {
-    for y in block.low[1]..=block.high[1] {
-      for x in block.low[0]..=block.high[0] { visit([x, y, z]) }
-    }
   }
-}
 
-// Whether one of the block's points is the lowest corner of one of its cells.
-fn has_cell(block: Block, point: Index) -> Bool {
-  point[0] < block.high[0] and point[1] < block.high[1] and point[2] < block.high[2]
+  crossings
 }
 
 // Whether an edge from the lowest corner of a cell has cells on all four sides.
@@ -131,6 +194,10 @@ fn find_crossing(
 
 // Sets `around` to the crossings on the twelve edges of the cell whose lowest corner is at `slot`.
 fn Crossings.gather(self, slot: Int, edit around: List<Crossing>) {
+  claim if 0 <= slot < slots - side * side - side - 1 {
+    around.is_empty() == has_no_crossings(@places, slot)
+  }
+
   around.clear()
   for axis in 0..3 {
     (u, v) = (strides[(axis + 1) % 3], strides[(axis + 2) % 3])
@@ -138,39 +205,5 @@ fn Crossings.gather(self, slot: Int, edit around: List<Crossing>) {
       place = @places[slot + offset][axis]
       if place != 0 { around.push(@found[place - 1]) }
     }
-  }
-}
-
-// Returns the four cells around an edge, counterclockwise as seen from its outside end.
-internal fn Edge.cells(self) -> [Index; 4] {
-  claim every cell in result { touches(cell, self) }
-  claim every i in 0..4 {
-    turn(result[i], result[(i + 1) % 4], result[(i + 2) % 4], @axis)
-      == if @starts_inside { 1 } else { -1 }
-  }
-
-  (u, v) = ((@axis + 1) % 3, (@axis + 2) % 3)
-  (behind_u, behind_v) = (shifted(@start, u, -1), shifted(@start, v, -1))
-  behind_both = shifted(behind_u, v, -1)
-  if @starts_inside {
-    [@start, behind_u, behind_both, behind_v]
-  } else {
-    [@start, behind_v, behind_both, behind_u]
-  }
-}
-
-// Whether both ends of an edge are corners of a cell.
-spec fn touches(cell: Index, edge: Edge) -> Bool {
-  cell[edge.axis] == edge.start[edge.axis]
-    and every axis in 0..3 { 0 <= edge.start[axis] - cell[axis] <= 1 }
-}
-
-// One component of the cross product (b - a) × (c - b). It's positive if the path turns
-// counterclockwise, as seen from the positive end of the axis.
-spec fn turn(a: Index, b: Index, c: Index, axis: Axis) -> Int {
-  match axis {
-    0 => (b[1] - a[1]) * (c[2] - b[2]) - (b[2] - a[2]) * (c[1] - b[1])
-    1 => (b[2] - a[2]) * (c[0] - b[0]) - (b[0] - a[0]) * (c[2] - b[2])
-    else => (b[0] - a[0]) * (c[1] - b[1]) - (b[1] - a[1]) * (c[0] - b[0])
   }
 }
