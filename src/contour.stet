@@ -1,11 +1,15 @@
 // Turns a shape into a mesh, by contouring patches of the grid and joining them up.
 
+part contour_proofs
+
 import parallel
 import ./cutoff { Side }
-import ./grid { Block, Grid, Index }
+import ./edges { Edge }
+import ./grid { Block, Grid, Index, are_pieces_of, pieces_with }
 import ./mesh { Mesh, Quad, are_in_their_cells }
-import ./patch { Face, Patch, patch_size }
-import ./shape { Shape }
+import ./patch { Face, Patch, faces_on, patch_size, vertices_in }
+import ./rules { needs_quad, needs_vertex }
+import ./shape { Shape, shape_has_distance }
 
 pub fn contour(shape: Shape, grid: Grid, take cut_sides: List<Side>, skip_empty: Bool) -> Mesh {
   claim identical(result.grid, grid) and are_in_their_cells(result.vertices, grid)
@@ -18,46 +22,72 @@ pub fn contour(shape: Shape, grid: Grid, take cut_sides: List<Side>, skip_empty:
 
 // Skipping leaves the other patches in the same order, so it doesn't even renumber the vertices.
 fn patches_in(shape: Shape, grid: Grid, block: Block, skip_empty: Bool) -> List<Patch> {
-  claim every patch in result { are_in_their_cells(patch.vertices, grid) }
+  proved require block.is_within(grid.whole())
+
+  claim cover(result, shape, grid, block)
 
   // allow(may-not-terminate): each level halves the block, so there are under 40 of them.
   if not skip_empty { return patches_of_pieces(shape, grid, block, skip_empty) }
 
-  nearby = narrowed(shape, grid, block) else return []
-  patches_of_pieces(nearby, grid, block, skip_empty)
+  nearby = narrowed(shape, grid, block) else {
+    proof nothing_covers_one_sign(shape, grid, block)
+    return []
+  }
+
+  prove every at: Index {
+    if block.has(at) { nearby.has(grid.point(at)) == shape.has(grid.point(at)) }
+  }
+
+  patches = patches_of_pieces(nearby, grid, block, skip_empty)
+  proof cover_goes_by_signs(patches, nearby, shape, grid, block)
+  patches
 }
 
 fn patches_of_pieces(shape: Shape, grid: Grid, block: Block, skip_empty: Bool) -> List<Patch> {
-  claim every patch in result { are_in_their_cells(patch.vertices, grid) }
+  proved require block.is_within(grid.whole())
+
+  claim cover(result, shape, grid, block)
 
   pieces = block.split(patch_size)
   if pieces.size > 1 {
+    prove every piece in pieces { piece.is_within(grid.whole()) }
     lists = parallel.map(pieces, piece => patches_in(shape, grid, piece, skip_empty))
-    prove every list in lists {
-      every patch in list { are_in_their_cells(patch.vertices, grid) }
-    }
-
-    // Unlike `flatten`, this moves the patches and doesn't copy them.
-    var all = List<Patch>()
-    for list in take lists { all.append(list) }
-
-    return all
+    prove every i in 0..pieces.size { cover(lists[i], shape, grid, pieces[i]) }
+    proof pieces_cover_block(lists, pieces, shape, grid, block)
+    return joined(lists)
   }
 
   found = patch.contour(shape, grid, block)
-  if found.vertices.is_empty() { [] } else { [found] }
+  if found.vertices.is_empty() and found.faces.is_empty() { [] } else { [found] }
+}
+
+// Unlike `flatten`, this moves the patches and doesn't copy them.
+fn joined(take lists: List<List<Patch>>) -> List<Patch> {
+  claim identical(result, flattened(lists))
+
+  var all = List<Patch>()
+  for done, list in take lists {
+    invariant identical(all, flattened((old lists)[..done]))
+
+    all.append(list)
+  }
+
+  all
 }
 
 // Returns what matters of the shape in a block, or none if the block can be skipped.
 fn narrowed(shape: Shape, grid: Grid, block: Block) -> Shape? {
-  // A block that's skipped has no point inside the shape, or else has none outside it.
-  claim if result is none {
-    (every at: Index {
-      if block.has(at) { not (shape.value(grid.point(at)) < 0.0) }
-    })
-      or every at: Index {
-        if block.has(at) { not (shape.value(grid.point(at)) >= 0.0) }
+  claim if result is none { has_one_sign(shape, grid, block) }
+  claim if result is some(nearby) {
+    every at: Index {
+      if block.has(at) {
+        identical(nearby.value(grid.point(at)), shape.value(grid.point(at)))
       }
+    }
+  }
+
+  prove every at: Index { not shape.value(grid.point(at)).is_nan() } by {
+    shape_has_distance(shape, grid.point(at))
   }
 
   bounds = shape.bounds(grid.block_region(block))

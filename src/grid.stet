@@ -123,12 +123,23 @@ internal fn Block.cells_along(self, axis: Axis) -> Int { @high[axis] - @low[axis
 // Halves each side that's more than `unit` cells long, at a multiple of `unit`. The pieces share
 // the grid points on the faces between them.
 internal fn Block.split(self, unit: Int) -> List<Block> {
+  require unit > 0
+
+  claim are_pieces_of(result, self)
+  claim result.size > 1 or every axis in 0..3 { @high[axis] - @low[axis] <= unit }
+
   var pieces: List<Block> = [self]
   for axis in 0..3 {
+    invariant are_pieces_of(pieces, self) and pieces.size >= 1
+    invariant pieces.size > 1 or every done in 0..axis { @high[done] - @low[done] <= unit }
+
     if @cells_along(axis) <= unit { continue }
 
     middle = @low[axis] + @cells_along(axis).ceil_div(2 * unit) * unit
+    spec whole = pieces
     for i in 0..pieces.size {
+      invariant pieces.size == whole.size + i and are_pieces_of(pieces, self)
+
       var upper = pieces[i]
       upper.low[axis] = middle
       pieces[i].high[axis] = middle
@@ -137,6 +148,16 @@ internal fn Block.split(self, unit: Int) -> List<Block> {
   }
 
   pieces
+}
+
+// Whether each of a block's cells is in exactly one of the pieces, and they have no others.
+internal spec fn are_pieces_of(pieces: [Block], block: Block) -> Bool {
+  (every piece in pieces { piece.is_within(block) })
+    and every cell: Index { pieces_with(pieces, cell) == Int(block.has_cell(cell)) }
+}
+
+internal spec fn pieces_with(pieces: [Block], cell: Index) -> Int {
+  pieces.count(piece => piece.has_cell(cell))
 }
 
 internal fn shifted(index: Index, axis: Axis, amount: Int) -> Index {

@@ -9,7 +9,9 @@ import ./grid { Grid, Index }
 pub data Vertex { position: Vec, cell: Index }
 
 pub spec fn are_in_their_cells(vertices: [Vertex], grid: Grid) -> Bool {
-  every vertex in vertices { grid.cell_region(vertex.cell).has(vertex.position) }
+  every vertex in vertices {
+    grid.whole().has_cell(vertex.cell) and grid.cell_region(vertex.cell).has(vertex.position)
+  }
 }
 
 // `corners` are places in the mesh's `vertices`. They go counterclockwise as seen from outside.
