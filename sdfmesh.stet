@@ -9,6 +9,7 @@ import ./src/cutoff
 import ./src/geometry
 import ./src/grid
 import ./src/mesh as meshes
+import ./src/rules
 import ./src/shape
 
 pub type Vec = geometry.Vec
@@ -44,8 +45,10 @@ pub fn torus(ring_radius: F64, tube_radius: F64) -> Shape fails OutOfRange {
 
 // Returns the closed mesh of a shape, or fails with CutOff if the shape doesn't fit in the region.
 pub fn mesh(subject: Shape, region: Region, cell_size: F64) -> Mesh fails OutOfRange | CutOff {
-  claim if succeeds { meshes.are_in_their_cells(result.vertices, result.grid) }
   claim if succeeds { identical(result.grid, Grid(region, cell_size)) }
+  claim if succeeds { rules.has_right_quads(result, subject) }
+  claim if succeeds { rules.has_right_vertices(result, subject) }
+  claim if succeeds { meshes.are_in_their_cells(result.vertices, result.grid) }
   claim if succeeds {
     cutoff.are_all_cuts([], subject, result.grid) and result.cut_sides.is_empty()
   }
@@ -66,8 +69,10 @@ pub fn mesh(subject: Shape, region: Region, cell_size: F64) -> Mesh fails OutOfR
 // cell, which gives the same mesh far more slowly.
 pub fn mesh_clipped(subject: Shape, region: Region, cell_size: F64, skip_empty: Bool = true) -> Mesh
     fails OutOfRange {
-  claim if succeeds { meshes.are_in_their_cells(result.vertices, result.grid) }
   claim if succeeds { identical(result.grid, Grid(region, cell_size)) }
+  claim if succeeds { rules.has_right_quads(result, subject) }
+  claim if succeeds { rules.has_right_vertices(result, subject) }
+  claim if succeeds { meshes.are_in_their_cells(result.vertices, result.grid) }
   claim if succeeds { cutoff.are_all_cuts(result.cut_sides, subject, result.grid) }
 
   cells = Grid(region, cell_size)

@@ -1,28 +1,34 @@
 // Turns a shape into a mesh, by contouring patches of the grid and joining them up.
 
-part contour_proofs
+part contour_proofs, joining_proofs
 
 import parallel
 import ./cutoff { Side }
-import ./edges { Edge }
+import ./edges { Edge, cells_have_one_edge }
 import ./grid { Block, Grid, Index, are_pieces_of, pieces_with }
-import ./mesh { Mesh, Quad, are_in_their_cells }
-import ./patch { Face, Patch, faces_on, patch_size, vertices_in }
-import ./rules { needs_quad, needs_vertex }
+import ./mesh { Mesh, Quad, Vertex, are_in_their_cells }
+import ./patch { Face, Patch, faces_on, patch_size }
+import ./rules {
+  are_around_edges, has_right_quads, has_right_vertices, is_around, needs_quad, needs_vertex,
+  quads_around, vertices_in,
+}
 import ./shape { Shape, shape_has_distance }
 
 pub fn contour(shape: Shape, grid: Grid, take cut_sides: List<Side>, skip_empty: Bool) -> Mesh {
   claim identical(result.grid, grid) and are_in_their_cells(result.vertices, grid)
+  claim has_right_quads(result, shape) and has_right_vertices(result, shape)
   claim result.cut_sides == cut_sides
 
   patches = patches_in(shape, grid, grid.whole(), skip_empty)
+  proof faces_are_interior(patches, shape, grid)
+  proof vertices_add_up(patches, grid)
   quads = quads_of(patches)
   Mesh { grid, vertices: patches.flat_map(patch => patch.vertices), quads, cut_sides }
 }
 
 // Skipping leaves the other patches in the same order, so it doesn't even renumber the vertices.
 fn patches_in(shape: Shape, grid: Grid, block: Block, skip_empty: Bool) -> List<Patch> {
-  proved require block.is_within(grid.whole())
+  require block.is_within(grid.whole())
 
   claim cover(result, shape, grid, block)
 
@@ -44,14 +50,14 @@ fn patches_in(shape: Shape, grid: Grid, block: Block, skip_empty: Bool) -> List<
 }
 
 fn patches_of_pieces(shape: Shape, grid: Grid, block: Block, skip_empty: Bool) -> List<Patch> {
-  proved require block.is_within(grid.whole())
+  require block.is_within(grid.whole())
 
   claim cover(result, shape, grid, block)
 
   pieces = block.split(patch_size)
   if pieces.size > 1 {
     prove every piece in pieces { piece.is_within(grid.whole()) }
-    lists = parallel.map(pieces, piece => patches_in(shape, grid, piece, skip_empty))
+    lists = parallel.filled_by(pieces.size, i => patches_in(shape, grid, pieces[i], skip_empty))
     prove every i in 0..pieces.size { cover(lists[i], shape, grid, pieces[i]) }
     proof pieces_cover_block(lists, pieces, shape, grid, block)
     return joined(lists)
@@ -98,16 +104,39 @@ fn narrowed(shape: Shape, grid: Grid, block: Block) -> Shape? {
 data Entry { place: Size, first_vertex: Int }
 
 fn quads_of(patches: [Patch]) -> List<Quad> {
+  proved require every patch in patches {
+    every face in patch.faces { has_four_cells(face.edge) }
+  }
+
+  claim are_quads_of(result, patches, all_vertices(patches))
+
   var entries = Map<Index, Entry>(), first_vertex = 0
   for place, patch in patches {
+    invariant first_vertex == all_vertices(patches[..place]).size and are_entries(entries, patches)
+
     entries[patch.block.low] = Entry { place, first_vertex }
     first_vertex += patch.vertices.size
   }
 
-  parallel.map(patches, patch => patch.faces.map(face => quad_of(face, patches, entries))).flatten()
+  lists = parallel.map(patches, patch => patch_quads(patch, patches, entries))
+  proof quads_add_up(lists, patches, all_vertices(patches))
+  lists.flatten()
+}
+
+fn patch_quads(patch: Patch, patches: [Patch], entries: Map<Index, Entry>) -> List<Quad> {
+  proved require are_entries(entries, patches),
+    every face in patch.faces { has_four_cells(face.edge) }
+
+  claim match_faces(result, patch.faces, all_vertices(patches))
+
+  patch.faces.map(face => quad_of(face, patches, entries))
 }
 
 fn quad_of(face: Face, patches: [Patch], entries: Map<Index, Entry>) -> Quad {
+  proved require are_entries(entries, patches), has_four_cells(face.edge)
+
+  claim is_around(result, all_vertices(patches), face.edge)
+
   var corners = [0; 4]
   for i, cell in face.edge.cells() {
     corners[i] =
@@ -118,6 +147,13 @@ fn quad_of(face: Face, patches: [Patch], entries: Map<Index, Entry>) -> Quad {
 }
 
 fn find_vertex(cell: Index, patches: [Patch], entries: Map<Index, Entry>) -> Int? {
+  proved require are_entries(entries, patches), cell[0] >= 0, cell[1] >= 0, cell[2] >= 0
+
+  claim if result is some(i) {
+    0 <= i < all_vertices(patches).size and all_vertices(patches)[i].cell == cell
+  }
+
   entry = try entries.get(patch.corner_of(cell))
+  proof vertices_are_in_order(patches, entry.place)
   entry.first_vertex + try patches[entry.place].find_vertex(cell)
 }

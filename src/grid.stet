@@ -89,7 +89,7 @@ pub fn Grid.cell_region(self, cell: Index) -> Region {
 internal data Block { low: Index, high: Index }
   where low[0] <= high[0], low[1] <= high[1], low[2] <= high[2]
 
-internal spec fn Block.has(self, point: Index) -> Bool {
+internal fn Block.has(self, point: Index) -> Bool {
   @low[0] <= point[0] <= @high[0]
     and @low[1] <= point[1] <= @high[1]
     and @low[2] <= point[2] <= @high[2]
@@ -100,9 +100,7 @@ internal fn Block.has_cell(self, at: Index) -> Bool {
   @low[0] <= at[0] < @high[0] and @low[1] <= at[1] < @high[1] and @low[2] <= at[2] < @high[2]
 }
 
-internal spec fn Block.is_within(self, other: Block) -> Bool {
-  other.has(@low) and other.has(@high)
-}
+internal fn Block.is_within(self, other: Block) -> Bool { other.has(@low) and other.has(@high) }
 
 internal fn Grid.whole(self) -> Block { Block { low: [0, 0, 0], high: @cells } }
 

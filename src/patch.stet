@@ -9,7 +9,7 @@ import ./fit
 import ./geometry { Points }
 import ./grid { Block, Grid, Index }
 import ./mesh { Vertex, are_in_their_cells }
-import ./rules { needs_quad, needs_vertex }
+import ./rules { needs_quad, needs_vertex, vertices_in }
 import ./shape { Scratch, Shape }
 
 // A patch is at most this many cells along each side.
@@ -30,6 +30,10 @@ internal type Patch {
 
 // Returns the lowest corner of the patch that has a cell.
 internal fn corner_of(cell: Index) -> Index {
+  claim every axis in 0..3 {
+    if cell[axis] >= 0 { 0 <= cell[axis] - result[axis] < patch_size }
+  }
+
   var corner = cell
   for edit at in corner { at -= at % patch_size }
   corner

@@ -6,10 +6,6 @@ internal spec fn faces_on(faces: [Face], edge: Edge) -> Int {
   faces.count(face => face.edge == edge)
 }
 
-internal spec fn vertices_in(vertices: [Vertex], cell: Index) -> Int {
-  vertices.count(vertex => vertex.cell == cell)
-}
-
 internal spec fn is_patch(block: Block, grid: Grid) -> Bool {
   block.is_within(grid.whole()) and has_slot(block, block.high)
 }

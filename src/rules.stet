@@ -1,9 +1,46 @@
 // The words in which claims say which quads and vertices a mesh has. None of this is the mesher's
 // code, and it doesn't know of blocks, patches or pruning.
 
-import ./edges { Edge }
+import ./edges { Edge, go_around }
 import ./grid { Grid, Index }
+import ./mesh { Mesh, Quad, Vertex }
 import ./shape { Shape }
+
+// Each interior edge whose ends differ in sign has exactly one quad, which faces outward, and the
+// mesh has no other quads.
+pub spec fn has_right_quads(mesh: Mesh, shape: Shape) -> Bool {
+  (every edge: Edge {
+    quads_around(mesh.quads, mesh.vertices, edge) == Int(needs_quad(edge, shape, mesh.grid))
+  }) and are_around_edges(mesh.quads, mesh.vertices)
+}
+
+// Each cell whose corners differ in sign has exactly one vertex, and no other cell has any.
+pub spec fn has_right_vertices(mesh: Mesh, shape: Shape) -> Bool {
+  every cell: Index {
+    vertices_in(mesh.vertices, cell) == Int(needs_vertex(cell, shape, mesh.grid))
+  }
+}
+
+pub spec fn vertices_in(vertices: [Vertex], cell: Index) -> Int {
+  vertices.count(vertex => vertex.cell == cell)
+}
+
+pub spec fn quads_around(quads: [Quad], vertices: [Vertex], edge: Edge) -> Int {
+  quads.count(quad => is_around(quad, vertices, edge))
+}
+
+pub spec fn are_around_edges(quads: [Quad], vertices: [Vertex]) -> Bool {
+  every quad in quads {
+    any edge: Edge { is_around(quad, vertices, edge) }
+  }
+}
+
+pub spec fn is_around(quad: Quad, vertices: [Vertex], edge: Edge) -> Bool {
+  [a, b, c, d] = quad.corners
+  0 <= min(min(a, b), min(c, d))
+    and max(max(a, b), max(c, d)) < vertices.size
+    and go_around([vertices[a].cell, vertices[b].cell, vertices[c].cell, vertices[d].cell], edge)
+}
 
 // Whether an edge has cells on all four sides, and has one end inside the shape and the other
 // outside, the way around that it says.

@@ -1,0 +1,109 @@
+// Proves that joining the patches turns each face into one quad, around that face's edge.
+
+part of contour
+
+spec fn all_vertices(patches: [Patch]) -> [Vertex] { patches.flat_map(patch => patch.vertices) }
+
+spec fn has_four_cells(edge: Edge) -> Bool {
+  every axis in 0..3 { edge.start[axis] >= Int(axis != edge.axis) }
+}
+
+spec fn are_entries(entries: Map<Index, Entry>, patches: [Patch]) -> Bool {
+  every corner, entry in entries {
+    entry.place < patches.size
+      and patches[entry.place].block.low == corner
+      and entry.first_vertex == all_vertices(patches[..entry.place]).size
+  }
+}
+
+spec fn match_faces(quads: [Quad], faces: [Face], vertices: [Vertex]) -> Bool {
+  quads.size == faces.size
+    and every i in 0..faces.size { is_around(quads[i], vertices, faces[i].edge) }
+}
+
+spec fn are_quads_of(quads: [Quad], patches: [Patch], vertices: [Vertex]) -> Bool {
+  are_around_edges(quads, vertices) and every edge: Edge {
+    quads_around(quads, vertices, edge) == total_faces(patches, edge)
+  }
+}
+
+proof fn faces_are_interior(patches: [Patch], shape: Shape, grid: Grid) {
+  require cover(patches, shape, grid, grid.whole())
+
+  claim every patch in patches {
+    every face in patch.faces { has_four_cells(face.edge) }
+  } by {
+    prove faces_on(patch.faces, face.edge) > 0
+    prove total_faces(patches, face.edge) > 0
+    prove needs_quad(face.edge, shape, grid)
+  }
+}
+
+proof fn vertices_are_in_order(patches: [Patch], place: Int) {
+  require 0 <= place < patches.size
+
+  spec first = all_vertices(patches[..place]).size
+
+  claim first + patches[place].vertices.size <= all_vertices(patches).size
+  claim every i, vertex in patches[place].vertices {
+    identical(all_vertices(patches)[first + i], vertex)
+  }
+
+  prove identical(patches, patches[..place] + [patches[place]] + patches[place + 1..])
+  flat_map_join(patches[..place] + [patches[place]], patches[place + 1..], patch => patch.vertices)
+  flat_map_join(patches[..place], [patches[place]], patch => patch.vertices)
+}
+
+proof fn vertices_add_up(patches: [Patch], grid: Grid) {
+  decreases patches.size
+
+  claim if are_placed(patches, grid) { are_in_their_cells(all_vertices(patches), grid) }
+  claim every cell: Index {
+    vertices_in(all_vertices(patches), cell) == total_vertices(patches, cell)
+  }
+
+  if patches.size > 0 { vertices_add_up(patches[..patches.size - 1], grid) }
+}
+
+proof fn quads_add_up(lists: [List<Quad>], patches: [Patch], vertices: [Vertex]) {
+  require lists.size == patches.size
+  require every i in 0..lists.size { match_faces(lists[i], patches[i].faces, vertices) }
+  decreases lists.size
+
+  claim are_quads_of(lists.flat_map(list => list), patches, vertices)
+
+  if lists.size == 0 { return }
+
+  last = lists.size - 1
+  quads_add_up(lists[..last], patches[..last], vertices)
+  quads_count_as_faces(lists[last], patches[last].faces, vertices)
+}
+
+proof fn quads_count_as_faces(quads: [Quad], faces: [Face], vertices: [Vertex]) {
+  require match_faces(quads, faces, vertices)
+  decreases quads.size
+
+  claim are_around_edges(quads, vertices)
+  claim every edge: Edge { quads_around(quads, vertices, edge) == faces_on(faces, edge) }
+
+  if quads.size == 0 { return }
+
+  last = quads.size - 1
+  quads_count_as_faces(quads[..last], faces[..last], vertices)
+  quad_has_one_edge(quads[last], vertices, faces[last].edge)
+}
+
+proof fn quad_has_one_edge(quad: Quad, vertices: [Vertex], own: Edge) {
+  require is_around(quad, vertices, own)
+
+  claim every edge: Edge { is_around(quad, vertices, edge) == (edge == own) } by {
+    [a, b, c, d] = quad.corners
+    if is_around(quad, vertices, edge) {
+      cells_have_one_edge(
+        [vertices[a].cell, vertices[b].cell, vertices[c].cell, vertices[d].cell],
+        edge,
+        own,
+      )
+    }
+  }
+}
