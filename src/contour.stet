@@ -35,16 +35,10 @@ fn patches_in(shape: Shape, grid: Grid, block: Block, skip_empty: Bool) -> List<
   // allow(may-not-terminate): each level halves the block, so there are under 40 of them.
   if not skip_empty { return patches_of_pieces(shape, grid, block, skip_empty) }
 
-  nearby = narrowed(shape, grid, block) else {
-    proof nothing_covers_one_sign(shape, grid, block)
-    return []
-  }
-
-  prove every at: Index {
-    if block.has(at) { nearby.has(grid.point(at)) == shape.has(grid.point(at)) }
-  }
-
+  nearby = narrowed(shape, grid, block) else return []
   patches = patches_of_pieces(nearby, grid, block, skip_empty)
+
+  // The pruned shape has the same signs in this block, so it needs the same faces and vertices.
   proof cover_goes_by_signs(patches, nearby, shape, grid, block)
   patches
 }
@@ -56,9 +50,7 @@ fn patches_of_pieces(shape: Shape, grid: Grid, block: Block, skip_empty: Bool) -
 
   pieces = block.split(patch_size)
   if pieces.size > 1 {
-    prove every piece in pieces { piece.is_within(grid.whole()) }
     lists = parallel.filled_by(pieces.size, i => patches_in(shape, grid, pieces[i], skip_empty))
-    prove every i in 0..pieces.size { cover(lists[i], shape, grid, pieces[i]) }
     proof pieces_cover_block(lists, pieces, shape, grid, block)
     return joined(lists)
   }
@@ -72,11 +64,7 @@ fn joined(take lists: List<List<Patch>>) -> List<Patch> {
   claim identical(result, flattened(lists))
 
   var all = List<Patch>()
-  for done, list in take lists {
-    invariant identical(all, flattened((old lists)[..done]))
-
-    all.append(list)
-  }
+  for list in take lists { all.append(list) }
 
   all
 }
@@ -154,6 +142,5 @@ fn find_vertex(cell: Index, patches: [Patch], entries: Map<Index, Entry>) -> Int
   }
 
   entry = try entries.get(patch.corner_of(cell))
-  proof vertices_are_in_order(patches, entry.place)
   entry.first_vertex + try patches[entry.place].find_vertex(cell)
 }

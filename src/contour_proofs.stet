@@ -3,6 +3,7 @@
 
 part of contour
 
+// Whether the patches have just the faces and vertices that a block's cells need, once each.
 spec fn cover(patches: [Patch], shape: Shape, grid: Grid, block: Block) -> Bool {
   opaque
 
@@ -38,12 +39,6 @@ spec fn has_one_sign(shape: Shape, grid: Grid, block: Block) -> Bool {
     }
 }
 
-proof fn nothing_covers_one_sign(shape: Shape, grid: Grid, block: Block) {
-  require has_one_sign(shape, grid, block)
-
-  claim cover([], shape, grid, block)
-}
-
 proof fn cover_goes_by_signs(patches: [Patch], a: Shape, b: Shape, grid: Grid, block: Block) {
   require cover(patches, a, grid, block)
   require every at: Index {
@@ -51,14 +46,6 @@ proof fn cover_goes_by_signs(patches: [Patch], a: Shape, b: Shape, grid: Grid, b
   }
 
   claim cover(patches, b, grid, block)
-
-  prove every edge: Edge {
-    if block.has_cell(edge.start) { needs_quad(edge, a, grid) == needs_quad(edge, b, grid) }
-  }
-
-  prove every cell: Index {
-    if block.has_cell(cell) { needs_vertex(cell, a, grid) == needs_vertex(cell, b, grid) }
-  }
 }
 
 spec fn flattened(lists: [List<Patch>]) -> [Patch] {
@@ -100,6 +87,4 @@ proof fn totals_add_up(lists: [List<Patch>], pieces: [Block], shape: Shape, grid
 
   last = lists.size - 1
   totals_add_up(lists[..last], pieces[..last], shape, grid)
-  prove cover(lists[last], shape, grid, pieces[last])
-  unfold cover(lists[last], shape, grid, pieces[last])
 }

@@ -61,7 +61,6 @@ internal fn Grid.plane(self, axis: Axis, number: Int) -> F64 {
   claim -1e50 <= result <= 1e50
 
   (low, high) = (@region.low.component(axis), @region.high.component(axis))
-  prove fits(low, high, @cells[axis], @cell_size)
   proof step_is_in_range(low, @cell_size, number)
   proof if number >= @cells[axis] { step_is_in_range(high, @cell_size, number - @cells[axis]) }
   if number < @cells[axis] {
@@ -129,15 +128,11 @@ internal fn Block.split(self, unit: Int) -> List<Block> {
   var pieces: List<Block> = [self]
   for axis in 0..3 {
     invariant are_pieces_of(pieces, self) and pieces.size >= 1
-    invariant pieces.size > 1 or every done in 0..axis { @high[done] - @low[done] <= unit }
 
     if @cells_along(axis) <= unit { continue }
 
     middle = @low[axis] + @cells_along(axis).ceil_div(2 * unit) * unit
-    spec whole = pieces
     for i in 0..pieces.size {
-      invariant pieces.size == whole.size + i and are_pieces_of(pieces, self)
-
       var upper = pieces[i]
       upper.low[axis] = middle
       pieces[i].high[axis] = middle

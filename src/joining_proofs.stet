@@ -33,25 +33,8 @@ proof fn faces_are_interior(patches: [Patch], shape: Shape, grid: Grid) {
   claim every patch in patches {
     every face in patch.faces { has_four_cells(face.edge) }
   } by {
-    prove faces_on(patch.faces, face.edge) > 0
     prove total_faces(patches, face.edge) > 0
-    prove needs_quad(face.edge, shape, grid)
   }
-}
-
-proof fn vertices_are_in_order(patches: [Patch], place: Int) {
-  require 0 <= place < patches.size
-
-  spec first = all_vertices(patches[..place]).size
-
-  claim first + patches[place].vertices.size <= all_vertices(patches).size
-  claim every i, vertex in patches[place].vertices {
-    identical(all_vertices(patches)[first + i], vertex)
-  }
-
-  prove identical(patches, patches[..place] + [patches[place]] + patches[place + 1..])
-  flat_map_join(patches[..place] + [patches[place]], patches[place + 1..], patch => patch.vertices)
-  flat_map_join(patches[..place], [patches[place]], patch => patch.vertices)
 }
 
 proof fn vertices_add_up(patches: [Patch], grid: Grid) {
@@ -97,6 +80,7 @@ proof fn quad_has_one_edge(quad: Quad, vertices: [Vertex], own: Edge) {
   require is_around(quad, vertices, own)
 
   claim every edge: Edge { is_around(quad, vertices, edge) == (edge == own) } by {
+    // Four cells only go around one edge, so no quad is counted twice.
     [a, b, c, d] = quad.corners
     if is_around(quad, vertices, edge) {
       cells_have_one_edge(

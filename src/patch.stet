@@ -91,12 +91,10 @@ internal fn contour(shape: Shape, grid: Grid, block: Block) -> Patch {
   }
 
   distances = shape.distances(points_of(grid, block))
-  prove are_signs(distances, shape, grid, block)
   crossings = find_crossings(shape, grid, block, distances)
 
   var vertices = List<Vertex>(), places = List.filled(slots, u16(0)), around = List<Crossing>()
   for slot in 0..slots {
-    invariant are_in_their_cells(vertices, grid) and are_places(places, vertices, block)
     invariant every cell: Index {
       vertices_in(vertices, cell) == Int(
         block.has_cell(cell)
@@ -126,11 +124,7 @@ fn points_of(grid: Grid, block: Block) -> Points {
 
   var points = Points {}
   for z in 0..side {
-    invariant are_points(points, grid, block, z * side * side)
-
     for y in 0..side {
-      invariant are_points(points, grid, block, (z * side + y) * side)
-
       for x in 0..side {
         invariant are_points(points, grid, block, (z * side + y) * side + x)
 

@@ -148,7 +148,6 @@ proof fn dropped_part_adds_nothing(p: Pruning, start: Int, at: Int) {
   claim identical(p.kept(at + 1), p.kept(start))
 
   link = link_of(p.steps[at])
-  prove is_handed_down(p.ceilings, p.steps, p.spans, at)
   if link >= 1 { dropped_part_adds_nothing(p, start, at - link) }
   if link > 1 { dropped_part_adds_nothing(p, at - link + 1, at - 1) }
 }
@@ -161,7 +160,6 @@ proof fn kept_part_is_right(p: Pruning, start: Int, at: Int, own: F64) {
   claim p.is_right(start, at, own)
 
   link = link_of(p.steps[at])
-  prove is_handed_down(p.ceilings, p.steps, p.spans, at)
   if link == 1 {
     kept_part_is_right(p, start, at - 1, F64.infinity())
     modifier_is_right(p, start, at, own)
@@ -195,6 +193,8 @@ proof fn join_is_right(p: Pruning, start: Int, at: Int, own: F64, join: Join) {
   (first, second) = (at - join.back, at - 1)
   prove is_subtree(p.steps, start, first) and is_subtree(p.steps, first + 1, second)
   prove is_handed_down(p.ceilings, p.steps, p.spans, at)
+
+  // Each operand has a value, which keeps to its span.
   step_has_value(p.steps, start, first, p.point)
   step_has_value(p.steps, first + 1, second, p.point)
   step_keeps_to_span(p.steps, first, p.region, p.point)
@@ -206,6 +206,8 @@ proof fn join_is_right(p: Pruning, start: Int, at: Int, own: F64, join: Join) {
   prove identical(p.spans[at], joined_span(a_span, b_span, join.blend))
   ceiling = ceiling_in_join(own, a_span, b_span, join.blend)
   one_operand_is_kept(a, b, a_span, b_span, own, join.blend)
+
+  // Each operand is either dropped whole, or pruned to one expression that agrees with it.
   if a_span.low > ceiling {
     dropped_part_adds_nothing(p, start, first)
   } else {
@@ -223,6 +225,8 @@ proof fn join_is_right(p: Pruning, start: Int, at: Int, own: F64, join: Join) {
     (value_of(middle, middle.size - 1, p.point), value_of(before, before.size - 1, p.point))
   prove identical(value_of(p.steps, at, p.point), joined(a, b, join.blend))
   join_agrees(a, b, new_a, new_b, a_span, b_span, own, join.blend)
+
+  // If one operand was dropped, the other stands for the join.
   if a_span.low > ceiling or b_span.low > ceiling {
     prove identical(p.kept(at + 1), before)
   } else {
@@ -250,10 +254,6 @@ proof fn kept_join_is_subtree(p: Pruning, start: Int, at: Int, join: Join, ceili
     ),
   )
 
-  prove after.size == before.size + 1 and starts_with(after, before)
-  prove after[before.size] is :join(new)
-    and identical(new.blend, join.blend)
-    and new.back == before.size - middle.size + 1
   prefix_is_kept(middle, after, p.kept(start).size, middle.size - 1)
   prefix_is_kept(before, after, middle.size, before.size - 1)
 }

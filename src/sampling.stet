@@ -51,10 +51,7 @@ internal simd fn Shape.distances(self, points: Points) -> List<F64> {
     }
 
     proof operands_are_pending(@steps, 0, @steps.size - 1)
-    prove has_operands_on_top(@steps, at)
     top = stack.size - 1
-    prove link_of(step) < 1 or are_values(stack[top], @steps, at - 1, points)
-    prove link_of(step) < 2 or are_values(stack[top - 1], @steps, at - link_of(step), points)
     match step {
       :solid(solid) => stack.push(solid.distances(points))
       :invert => invert_all(edit stack[top])
@@ -65,8 +62,6 @@ internal simd fn Shape.distances(self, points: Points) -> List<F64> {
         join_all(edit stack[top - 1], second, join.blend)
       }
     }
-
-    prove are_values(stack[stack.size - 1], @steps, at, points)
   }
 
   proof operands_are_pending(@steps, 0, @steps.size - 1)

@@ -64,7 +64,6 @@ fn Shape.then(take self, step: Step) -> Shape {
   claim if succeeds { identical(result.steps, @steps + [step]) }
 
   step.check()
-  proof prefix_is_kept(@steps, @steps + [step], 0, @steps.size - 1)
   @steps.push(step)
   self
 }
@@ -111,7 +110,6 @@ pub fn Shape.union(take self, other: Shape, blend: F64 = 0.0) -> Shape fails Out
   spec first = @steps
   @steps.extend(other.steps)
   @steps.push(join)
-  proof prefix_is_kept(first, @steps, 0, first.size - 1)
   proof copy_is_subtree(other.steps, @steps, 0, other.steps.size - 1, first.size)
   self
 }

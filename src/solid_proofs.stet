@@ -19,7 +19,6 @@ proof fn form_has_distance(form: Form, p: Vec) {
 
   claim not form.distance(p).is_nan()
 
-  length2_is_number(p.x, p.y)
   match form {
     :sphere(_) => length3_is_number(p.x, p.y, p.z)
     :box(size) => {

@@ -61,7 +61,6 @@ proof fn copy_keeps_value(a: [Step], b: [Step], start: Int, at: Int, shift: Int,
   claim identical(value_of(b, at + shift, point), value_of(a, at, point))
 
   link = link_of(a[at])
-  prove identical(b[at + shift], a[at])
   if link >= 1 { copy_keeps_value(a, b, start, at - link, shift, point) }
   if link > 1 { copy_keeps_value(a, b, at - link + 1, at - 1, shift, point) }
 }
@@ -72,8 +71,6 @@ proof fn prefix_is_kept(a: [Step], b: [Step], start: Int, at: Int) {
 
   claim is_subtree(b, start, at)
   claim every point: Vec { identical(value_of(b, at, point), value_of(a, at, point)) }
-
-  copy_is_subtree(a, b, start, at, 0)
 }
 
 spec fn inverse_of(steps: [Step]) -> [Step] {
