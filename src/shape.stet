@@ -105,6 +105,24 @@ pub fn Shape.union(take self, other: Shape, blend: F64 = 0.0) -> Shape fails Out
     }
   }
 
+  claim if succeeds and blend == 0.0 {
+    every point: Vec {
+      if is_in_range(point) { result.has(point) == (@has(point) or other.has(point)) }
+    }
+  }
+
+  // A NaN in one shape would hide the other.
+  prove every point: Vec {
+    if is_in_range(point) {
+      not @value(point).is_nan() and not other.value(point).is_nan()
+    }
+  } by {
+    if is_in_range(point) {
+      shape_has_distance(self, point)
+      shape_has_distance(other, point)
+    }
+  }
+
   join = Step.join(Join { blend, back: other.steps.size + 1 })
   join.check()
   spec first = @steps
