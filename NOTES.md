@@ -10,16 +10,20 @@
   last cell on each axis is narrower.
 - **Whose material is the wall of a hole?** It's the cutter's. Tag the shape after cutting it to
   give it one material all over.
+- **What does "outward" mean for a triangle?** The spec only speaks of quads. A triangle never faces
+  against its quad's grid edge. It may have no area, and it's kept, so that the mesh stays closed
+  and each quad has two.
 
 ## Rules that must always hold
 1. Each interior grid edge with one end inside the shape and one end outside gives exactly one
    quad, and no other edge gives any.
-2. Every quad faces outward.
+2. Every quad faces outward, and neither of its triangles faces against its grid edge.
 3. Each cell that the surface crosses has exactly one vertex, and that vertex is inside the cell.
 4. Skipping empty blocks never changes the mesh.
 5. If the region cuts off my shape, I'm told. If I'm not told, the mesh has no holes.
 6. The sharp edges and corners of my shape stay sharp, as far as rule 3 allows.
 7. Each quad has the material of the solid whose surface it's on.
+8. The shape is the one that I described, with each call applied in the order that I wrote it.
 
 ## Other rules that a user would notice
 - A point whose distance is exactly 0 is outside.
