@@ -13,6 +13,10 @@ internal data End { at: F64, distance: F64 }
 // A crossing is found to within this fraction of its edge.
 const tolerance = 1e-7
 
+// An edge runs along a face if the distance changes more slowly than this. Rotations can tilt a
+// face by a rounding error, so that the slope isn't quite 0.
+const level_slope = 1e-9
+
 // Newton's method nearly always needs two or three steps. If it hasn't settled after its share, the
 // rest of the steps halve the range, and there are enough of them to reach the tolerance.
 const newton_steps = 8
@@ -41,11 +45,17 @@ internal fn find(
     // A distance of 0 isn't enough to stop at. An edge may run along a face before it gets to the
     // one that it crosses, and the first face's normal would blunt the corner between them.
     slope = sample.gradient.component(axis)
-    is_leaving = slope * span > 0.0
+    is_leaving = slope * span > level_slope * span.abs()
     estimate = at - sample.distance / slope
     steps += 1
-    if (is_leaving and (estimate - at).abs() <= tolerance * span.abs()) or steps == max_steps {
+    if is_leaving and (estimate - at).abs() <= tolerance * span.abs() {
       return crossing_at(point, sample)
+    }
+
+    // Rounding can leave such a face nearer than the crossed one at every point that was tried.
+    if steps == max_steps {
+      (from, to) = (with_component(start, axis, inner), with_component(start, axis, outer))
+      return crossing_at(to, shape.sample_between(from, to, edit scratch))
     }
 
     is_in_range = min(inner, outer) < estimate < max(inner, outer)

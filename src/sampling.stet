@@ -102,7 +102,11 @@ inline fn join_all(edit first: [F64], second: [F64], blend: F64) {
 }
 
 // Space that one sample after another can work in, so that they don't allocate.
-internal type Scratch { values: List<F64> = [], pending: List<Share> = [] }
+internal type Scratch {
+  values: List<F64> = [],
+  inner_values: List<F64> = [],
+  pending: List<Share> = [],
+}
 
 internal fn Scratch.new() -> Scratch { Scratch {} }
 
@@ -110,33 +114,58 @@ internal fn Scratch.new() -> Scratch { Scratch {} }
 // one share at a time is the nearest, and that one decides the material.
 data Share { at: Int, weight: F64, is_nearest: Bool }
 
-// Gradients cost more than distances, and few solids count at any one point. So this works back
-// from the last step, and follows just the operands that count.
+// The value of each step at one point.
+data Probe { point: Vec, values: [F64] }
+
 internal fn Shape.sample(self, point: Vec, edit scratch: Scratch) -> Sample {
   @evaluate(point, edit scratch.values)
-  values = scratch.values[..]
-  var sample = Sample { distance: values[values.size - 1], gradient: Vec.zero(), material: 0 }
-  var share = Share { at: values.size - 1, weight: 1.0, is_nearest: true }
+  probe = Probe { point, values: scratch.values }
+  @follow(probe, probe, edit scratch.pending)
+}
+
+// Returns the sample at `outer`, but with the gradient and material of a surface that passes
+// between the two points. The nearest surface at either one may just run alongside them.
+internal fn Shape.sample_between(self, inner: Vec, outer: Vec, edit scratch: Scratch) -> Sample {
+  @evaluate(inner, edit scratch.inner_values)
+  @evaluate(outer, edit scratch.values)
+  @follow(
+    Probe { point: inner, values: scratch.inner_values },
+    Probe { point: outer, values: scratch.values },
+    edit scratch.pending,
+  )
+}
+
+// Gradients cost more than distances, and few solids count at any one point. So this works back
+// from the last step, and follows just the operands that count.
+//
+// Between the probes, each step that's followed passes through some level. For a minimum, such as a
+// join, the operand that does so too is the one that decides it where it's lower. For a maximum,
+// such as a shell or a box's faces, it's the one that decides it where it's higher.
+inline fn Shape.follow(self, inner: Probe, outer: Probe, edit pending: List<Share>) -> Sample {
+  last = @steps.size - 1
+  var sample = Sample { distance: outer.values[last], gradient: Vec.zero(), material: 0 }
+  var share = Share { at: last, weight: 1.0, is_nearest: true }
   loop {
     at = share.at
     share.at -= 1
+    (lower, higher) = if share.weight > 0.0 { (inner, outer) } else { (outer, inner) }
     match @steps[at] {
       :solid(solid) => {
-        sample.gradient += solid.gradient(point) * share.weight
+        sample.gradient += solid.gradient(higher.point) * share.weight
         if share.is_nearest { sample.material = solid.material }
-        share = scratch.pending.pop() else return sample
+        share = pending.pop() else return sample
       }
       :invert => share.weight = -share.weight
       :grow(_) => {}
-      :hollow(_) => if values[at] != values[at - 1] { share.weight = -share.weight }
+      :hollow(_) => if higher.values[at] != higher.values[at - 1] { share.weight = -share.weight }
       :join(join) => {
-        (first, second) = (at - join.back, at - 1)
+        (values, first, second) = (lower.values, at - join.back, at - 1)
         (near, far) = if values[second] < values[first] { (second, first) } else { (first, second) }
         share.at = near
         if is_in_fillet(values[near], values[far], join.blend) {
           (near_depth, far_depth) = (join.blend - values[near], join.blend - values[far])
           scale = share.weight / length2(near_depth, far_depth)
-          scratch.pending.push(Share { at: far, weight: far_depth * scale, is_nearest: false })
+          pending.push(Share { at: far, weight: far_depth * scale, is_nearest: false })
           share.weight = near_depth * scale
         }
       }

@@ -65,6 +65,10 @@ test "a pruned shape has the same samples throughout its region" (seed: u32) {
     (region, points) = any_region(edit rng)
     pruned = shape.pruned(shape.bounds(region))
     expect points.all(point => pruned.sample_at(point) == shape.sample_at(point))
+
+    var scratch = Scratch()
+    expected = shape.sample_between(points[0], points[1], edit scratch)
+    expect pruned.sample_between(points[0], points[1], edit scratch) == expected
   }
 }
 
