@@ -51,6 +51,11 @@ test "a shape that just touches the region's faces isn't cut off" {
   expect is_closed(mesh(sphere(1.0), cube(1.0), 0.25))
 }
 
+test "nor is a ring of posts that's just as tall as the region" {
+  post = cylinder(0.2, 2.0).moved(vec(0.6, 0.0, 0.0))
+  expect is_closed(mesh(post.repeated_around(8, vec(0.0, 0.0, 1.0)), cube(1.0), 0.125))
+}
+
 test "a cutter may reach outside the region" {
   slab = box(vec(1e30, 1e30, 1.0))
   expect is_closed(mesh(sphere(0.9).intersection(slab), cube(1.0), 0.25))
