@@ -1,4 +1,5 @@
-import sdfmesh { CutOff, Side, box, cylinder, mesh, mesh_clipped, sphere, vec }
+import random
+import sdfmesh { CutOff, Region, Side, box, cylinder, mesh, mesh_clipped, sphere, vec }
 import ./generated { cube }
 import ./measuring { is_closed, volume }
 
@@ -54,6 +55,22 @@ test "a shape that just touches the region's faces isn't cut off" {
 test "nor is a ring of posts that's just as tall as the region" {
   post = cylinder(0.2, 2.0).moved(vec(0.6, 0.0, 0.0))
   expect is_closed(mesh(post.repeated_around(8, vec(0.0, 0.0, 1.0)), cube(1.0), 0.125))
+}
+
+test "turning a shape about x, y or z never takes it past the sides that it touches there" (
+  seed: u32,
+) {
+  var rng = random.new(seed)
+  up = [vec(1.0, 0.0, 0.0), vec(0.0, 1.0, 0.0), vec(0.0, 0.0, 1.0)][rng.below(3)]
+  across = vec(1.0, 1.0, 1.0) - up
+  (bottom, height) = (F64(rng.between(-40, 40)) / 4.0, F64(rng.between(1, 12)) / 4.0)
+  var post = box(across + up * height).moved(across * 0.25 + up * (bottom + height / 2.0))
+  for _ in 0..rng.between(1, 3) {
+    post = post.rotated(up * (rng.float() * 200.0 - 100.0), rng.float() * 720.0 - 360.0)
+  }
+
+  region = Region { low: up * bottom - across * 2.0, high: up * (bottom + height) + across * 2.0 }
+  expect mesh_clipped(post, region, 0.5).cut_sides.is_empty()
 }
 
 test "a cutter may reach outside the region" {
