@@ -172,14 +172,23 @@ pub fn Shape.moved(take self, offset: Vec) -> Shape fails OutOfRange {
 }
 
 // Rotates the shape about a line through the origin, counterclockwise as seen from the tip of
-// `axis`. Quarter turns about an axis such as (0, 0, 1) are exact.
+// `axis`. About an axis such as (0, 0, 1), quarter turns are exact, and so is each height along it.
 pub fn Shape.rotated(take self, axis: Vec, degrees: F64) -> Shape fails OutOfRange {
   check_length("the length of an axis", axis.length())
   check_range("an angle", degrees, -max_degrees, max_degrees)
-  rotation = Mat3.from_axis_cos_sin(axis, space.direction_from_degrees(degrees))
+  rotation = rotation_about(axis, degrees)
+  checked(map_solids(take @steps, solid => solid.rotated(rotation)))
+}
+
+fn rotation_about(axis: Vec, degrees: F64) -> Mat3<F64> {
+  var rotation = Mat3.from_axis_cos_sin(axis, space.direction_from_degrees(degrees))
     else panic("an axis whose length is in range can be normalized")
 
-  checked(map_solids(take @steps, solid => solid.rotated(rotation)))
+  // Rounding can leave these just off 1, and so stretch a shape past a side that it only touches.
+  if axis.y == 0.0 and axis.z == 0.0 { rotation.x.x = 1.0 }
+  if axis.x == 0.0 and axis.z == 0.0 { rotation.y.y = 1.0 }
+  if axis.x == 0.0 and axis.y == 0.0 { rotation.z.z = 1.0 }
+  rotation
 }
 
 // This is the limit of `direction_from_degrees`.
