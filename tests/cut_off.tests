@@ -86,6 +86,11 @@ test "a vast cutter isn't a cut, even if what it cuts is tilted" {
   expect is_closed(mesh(shape, cube(1.0), 0.25))
 }
 
+test "nor is what's left where two vast, tilted rods cross" {
+  rod = cylinder(0.5, each(1e6, 1e14, 1e30)).rotated(vec(1.0, 2.0, 3.0), 40.0)
+  expect is_closed(mesh(rod.intersection(rod.rotated(vec(1.0, 0.0, 0.0), 90.0)), cube(2.0), 0.1))
+}
+
 test "solids that only overlap once they're grown are found outside the region" {
   (left, right) = (sphere(0.5).moved(vec(4.0, 0.0, 0.0)), sphere(0.5).moved(vec(6.0, 0.0, 0.0)))
   lens = each(left.grown(0.7).intersection(right.grown(0.7)), left.intersection(right).grown(0.7))
