@@ -1,6 +1,6 @@
 import random
-import sdfmesh { CutOff, Region, Side, box, cylinder, mesh, mesh_clipped, sphere, vec }
-import ./generated { cube }
+import sdfmesh { CutOff, Region, Shape, Side, Vec, box, cylinder, mesh, mesh_clipped, sphere, vec }
+import ./generated { any_point, cube }
 import ./measuring { is_closed, volume }
 
 test "a shape that sticks out is refused, or else left open" {
@@ -89,6 +89,25 @@ test "a vast cutter isn't a cut, even if what it cuts is tilted" {
 test "nor is what's left where two vast, tilted rods cross" {
   rod = cylinder(0.5, each(1e6, 1e14, 1e30)).rotated(vec(1.0, 2.0, 3.0), 40.0)
   expect is_closed(mesh(rod.intersection(rod.rotated(vec(1.0, 0.0, 0.0), 90.0)), cube(2.0), 0.1))
+}
+
+// Three slabs that meet in a small, slanted brick at the origin, however wide they are.
+fn crossed_slabs(widths: Vec, tilts: [Vec; 3]) -> Shape {
+  first = box(vec(1.0, widths.x, widths.x)).rotated(tilts[0], 15.0)
+  second = box(vec(widths.y, 1.0, widths.y)).rotated(tilts[1], 15.0)
+  first.intersection(second).intersection(box(vec(widths.z, widths.z, 1.0)).rotated(tilts[2], 15.0))
+}
+
+test "the report goes by what's left of a shape, however vast its solids are" (seed: u32) {
+  set_time_limit(120s)
+  var rng = random.new(seed)
+  tilts = [any_point(edit rng, 1.0), any_point(edit rng, 1.0), any_point(edit rng, 1.0)]
+  widths = Vec.zero().map(_ => 10.0.powi(rng.between(2, 29)))
+  (axis, angle) = (any_point(edit rng, 1.0), rng.float() * 360.0)
+  region = Region { low: any_point(edit rng, 0.9) - 1.0, high: any_point(edit rng, 0.9) + 1.0 }
+  modest = crossed_slabs(vec(20.0, 20.0, 20.0), tilts).rotated(axis, angle)
+  vast = crossed_slabs(widths, tilts).rotated(axis, angle)
+  expect mesh_clipped(vast, region, 0.3).cut_sides == mesh_clipped(modest, region, 0.3).cut_sides
 }
 
 test "solids that only overlap once they're grown are found outside the region" {
