@@ -4,7 +4,7 @@
 // without a trace. So the grid is continued outward, and searched for a point inside the shape.
 
 import vectors { Axis }
-import ./geometry { Region, Vec, with_component }
+import ./geometry { Region, Vec, is_usable, whole_range, with_component }
 import ./grid { Block, Grid, Index, planes_are_in_order }
 import ./shape { Shape }
 
@@ -31,7 +31,7 @@ pub CutOff is Shown {
 const max_blocks = 1_000_000
 
 // Much further out, rounding would leave gaps of several cells between the grid's planes, and a
-// part could hide there. So what's beyond is only ruled out as a whole.
+// part could hide there. So what's beyond is searched by regions, and not by grid points.
 const max_cells_outside = 1 << 48
 
 // Whether `sides` has each side that the shape has a grid point on or past. Outside the region,
@@ -82,17 +82,18 @@ fn is_cut(shape: Shape, grid: Grid, reach: Region, side: Side, block_limit: Size
   var blocks_left = block_limit
   if not is_clear(shape, grid, block, edit blocks_left) { return true }
 
-  (walls, outside) =
-    (grid.block_region(searched), beyond(grid.block_region(grid.whole()), reach, side))
+  (walls, in_range) = (grid.block_region(searched), reach.overlap(whole_range))
+  outside = beyond(grid.block_region(grid.whole()), in_range, side)
   for far_side in Side.all {
-    if not is_ruled_out(shape, beyond(walls, outside, far_side)) { return true }
+    far = beyond(walls, outside, far_side)
+    if not is_ruled_out(shape, far, grid.cell_size, edit blocks_left) { return true }
   }
 
   prove every at: Index {
     if is_on_or_past(grid, side, at) and reach.has(grid.point(at)) { not shape.has(grid.point(at)) }
   } by {
     if is_on_or_past(grid, side, at) and reach.has(grid.point(at)) and not searched.has(at) {
-      is_beyond(grid, grid.whole(), reach, side, at)
+      is_beyond(grid, grid.whole(), in_range, side, at)
       is_beyond(grid, searched, outside, side_passed(searched, at), at)
     }
   }
@@ -100,12 +101,34 @@ fn is_cut(shape: Shape, grid: Grid, reach: Region, side: Side, block_limit: Size
   false
 }
 
-fn is_ruled_out(shape: Shape, region: Region) -> Bool {
+// Whether a region can be shown to have none of the shape, by pieces that are no finer than a cell.
+// One look isn't enough, since vast solids can each pass through it and never meet there.
+fn is_ruled_out(shape: Shape, region: Region, cell_size: F64, edit blocks_left: Size) -> Bool {
+  proved require if region.has(region.low) { is_usable(region) }
+
   claim every point: Vec {
     if result and region.has(point) { not shape.has(point) }
   }
 
-  not region.has(region.low) or shape.bounds(region).span.low >= 0.0
+  if not region.has(region.low) { return true }
+  if blocks_left == 0 { return false }
+  blocks_left -= 1
+
+  bounds = shape.bounds(region)
+  if bounds.span.low >= 0.0 { return true }
+
+  axis = (region.high - region.low).dominant_axis()
+  (low, high) = (region.low.component(axis), region.high.component(axis))
+  middle = (low + high) * 0.5
+  if high - low <= cell_size or not (low < middle < high) { return false }
+
+  nearby = shape.pruned(bounds)
+  lower = Region { ..region, high: with_component(region.high, axis, middle) }
+  upper = Region { ..region, low: with_component(region.low, axis, middle) }
+
+  // allow(may-not-terminate): each call halves one of three sides, so it's under 800 calls deep.
+  is_ruled_out(nearby, lower, cell_size, edit blocks_left)
+    and is_ruled_out(nearby, upper, cell_size, edit blocks_left)
 }
 
 // Returns the grid, continued outward until it's clear of `reach` or gets to its limit.

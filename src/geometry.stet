@@ -72,6 +72,9 @@ internal spec fn is_within(point: Vec, limit: F64) -> Bool {
 // This is true of each point of a grid, however far the grid is continued.
 internal spec fn is_in_range(point: Vec) -> Bool { is_within(point, 1e50) }
 
+// The region that has just the points that are in range.
+internal const whole_range = Region { low: vec3(-1e50, -1e50, -1e50), high: vec3(1e50, 1e50, 1e50) }
+
 internal spec fn is_usable(region: Region) -> Bool {
   region.has(region.low) and is_in_range(region.low) and is_in_range(region.high)
 }
