@@ -1,5 +1,5 @@
 import random
-import sdfmesh { mesh, mesh_clipped, sphere, vec }
+import sdfmesh { Region, box, mesh, mesh_clipped, sphere, vec }
 import ./generated { any_grid, any_shape, cube }
 import ./measuring { is_closed }
 
@@ -26,4 +26,10 @@ test "a bubble in solid material isn't skipped" {
 test "a small shape in a grid of 10^27 cells takes no time" {
   expect mesh(sphere(3.5), cube(5e8), 1.0).quads.size
     == mesh(sphere(3.5), cube(5.0), 1.0).quads.size
+}
+
+test "nor does a tilted one in a region that's far longer than it's wide" {
+  brick = box(vec(5.0, 5.0, 5.0)).rotated(vec(1.0, 2.0, 3.0), 40.0)
+  long = Region { low: vec(-3.7e9, -1e6, -1e6), high: vec(1e10, 1e6, 1e6) }
+  expect mesh(brick, long, 1.0).quads.size == mesh(brick, cube(5.0), 1.0).quads.size
 }
