@@ -1,6 +1,6 @@
 import random
 import sdfmesh { Region, box, mesh, mesh_clipped, sphere, vec }
-import ./generated { any_grid, any_shape, cube }
+import ./generated { any_grid, any_point, any_shape, cube }
 import ./measuring { is_closed }
 
 test "skipping empty blocks changes nothing, down to the order of the vertices" (seed: u32) {
@@ -32,4 +32,16 @@ test "nor does a tilted one in a region that's far longer than it's wide" {
   brick = box(vec(5.0, 5.0, 5.0)).rotated(vec(1.0, 2.0, 3.0), 40.0)
   long = Region { low: vec(-3.7e9, -1e6, -1e6), high: vec(1e10, 1e6, 1e6) }
   expect mesh(brick, long, 1.0).quads.size == mesh(brick, cube(5.0), 1.0).quads.size
+}
+
+// This fails by running out of time if the empty space isn't skipped.
+test "nor does any small shape, whatever the region's proportions" (seed: u32) {
+  var rng = random.new(seed)
+  shape = any_shape(edit rng).rotated(any_point(edit rng, 1.0), rng.float() * 360.0)
+  var sizes = [10.0.powi(rng.between(2, 10)), 10.0.powi(rng.between(4, 6)), 1e5]
+  rng.shuffle(edit sizes)
+  reach = vec(sizes[0], sizes[1], sizes[2])
+  low = reach.map(size => -(size * rng.float()).round() - 16.0)
+  region = Region { low, high: reach }
+  expect mesh(shape, region, 0.5).quads.size == mesh(shape, cube(16.0), 0.5).quads.size
 }
