@@ -32,7 +32,7 @@ fn patches_in(shape: Shape, grid: Grid, block: Block, skip_empty: Bool) -> List<
 
   claim cover(result, shape, grid, block)
 
-  // allow(may-not-terminate): each level halves the block, so there are under 40 of them.
+  // allow(may-not-terminate): each level halves the long sides, so there are under 40 of them.
   if not skip_empty { return patches_of_pieces(shape, grid, block, skip_empty) }
 
   nearby = narrowed(shape, grid, block) else return []

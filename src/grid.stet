@@ -117,19 +117,23 @@ internal fn Grid.block_region(self, block: Block) -> Region {
 
 internal fn Block.cells_along(self, axis: Axis) -> Int { @high[axis] - @low[axis] }
 
-// Halves each side that's more than `unit` cells long, at a multiple of `unit`. The pieces share
-// the grid points on the faces between them.
+// Halves the block's long sides at a multiple of `unit`, unless they're no longer than that. The
+// pieces share the grid points on the faces between them.
+//
+// The short sides wait, so that pieces tend toward cubes. The limits on a tilted solid are as loose
+// as a block is long, so none of a bundle of thin blocks around it could be skipped.
 internal fn Block.split(self, unit: Int) -> List<Block> {
   require unit > 0
 
   claim are_pieces_of(result, self)
   claim result.size > 1 or every axis in 0..3 { @high[axis] - @low[axis] <= unit }
 
+  longest = max(@cells_along(0), max(@cells_along(1), @cells_along(2)))
   var pieces: List<Block> = [self]
   for axis in 0..3 {
     invariant are_pieces_of(pieces, self) and pieces.size >= 1
 
-    if @cells_along(axis) <= unit { continue }
+    if @cells_along(axis) <= max(unit, longest / 2) { continue }
 
     middle = @low[axis] + @cells_along(axis).ceil_div(2 * unit) * unit
     for i in 0..pieces.size {
