@@ -60,6 +60,12 @@ test "a shape can have more parts than a stack has levels" {
   expect sphere(0.25).repeated(100_000, vec(1.0, 0.0, 0.0)).distance(vec(1e5, 0.0, 0.0)) == 0.75
 }
 
+test "each part can go before all the others, and it takes no longer" {
+  var row = sphere(0.25)
+  for i in 1..100_000 { row = sphere(0.25).moved(vec(F64(i), 0.0, 0.0)).union(row) }
+  expect row.distance(vec(1e5, 0.0, 0.0)) == 0.75
+}
+
 test "a bad blend, thickness, amount or count is refused" {
   ball = sphere(1.0)
   bad = each(-1e31, F64.nan(), F64.infinity())
