@@ -1,3 +1,4 @@
+import random
 import sdfmesh { OutOfRange, box, sphere, vec }
 
 test "union, intersection and difference keep the right points" {
@@ -64,6 +65,25 @@ test "each part can go before all the others, and it takes no longer" {
   var row = sphere(0.25)
   for i in 1..100_000 { row = sphere(0.25).moved(vec(F64(i), 0.0, 0.0)).union(row) }
   expect row.distance(vec(1e5, 0.0, 0.0)) == 0.75
+}
+
+// This fails by running out of time if a step's cost goes with the size of the whole shape.
+test "a shape of many parts is quick to build, by any mix of combinations in either order" {
+  var rng = random.new(1), shape = sphere(1.0), expected = -1.0
+  for _ in 0..200_000 {
+    radius = 0.5 + rng.float()
+    ball = sphere(radius)
+    (shape, expected) = match rng.below(6) {
+      0 => (shape.union(ball), min(expected, -radius))
+      1 => (ball.union(shape), min(expected, -radius))
+      2 => (shape.intersection(ball), max(expected, -radius))
+      3 => (ball.intersection(shape), max(expected, -radius))
+      4 => (shape.difference(ball), max(expected, radius))
+      else => (ball.difference(shape), max(-expected, -radius))
+    }
+  }
+
+  expect shape.distance(vec(0.0, 0.0, 0.0)) == expected
 }
 
 test "a bad blend, thickness, amount or count is refused" {
