@@ -159,7 +159,8 @@ inline fn Shape.follow(self, inner: Probe, outer: Probe, edit pending: List<Shar
       :grow(_) => {}
       :hollow(_) => if higher.values[at] != higher.values[at - 1] { share.weight = -share.weight }
       :join(join) => {
-        (values, first, second) = (lower.values, at - join.back, at - 1)
+        (earlier, values) = (at - join.back, lower.values)
+        (first, second) = if join.is_swapped { (at - 1, earlier) } else { (earlier, at - 1) }
         (near, far) = if values[second] < values[first] { (second, first) } else { (first, second) }
         share.at = near
         if is_in_fillet(values[near], values[far], join.blend) {

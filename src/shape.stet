@@ -20,8 +20,9 @@ pub type Shape { steps: List<Step> }
 type Step = solid(Solid) | invert | grow(F64) | hollow(F64) | join(Join)
 
 // A union whose crease is filled by a fillet of radius `blend`. Intersections and differences are
-// made from this and `invert`.
-data Join { blend: F64, back: Size }
+// made from this and `invert`. If it `is_swapped`, the caller gave its operands the other way
+// around, which only matters in a tie between their materials.
+data Join { blend: F64, back: Size, is_swapped: Bool }
 
 pub fn of_form(form: Form) -> Shape { checked([:solid(Solid(form))]) }
 
@@ -98,7 +99,7 @@ inline fn map_solids(take steps: List<Step>, change: fn(Solid) -> Solid) -> List
 
 // Returns what's in either shape. A `blend` over 0 rounds off the crease where they meet, by a
 // fillet that has that radius if they meet at a right angle.
-pub fn Shape.union(take self, other: Shape, blend: F64 = 0.0) -> Shape fails OutOfRange {
+pub fn Shape.union(take self, take other: Shape, blend: F64 = 0.0) -> Shape fails OutOfRange {
   claim if succeeds {
     every point: Vec {
       identical(result.value(point), joined(@value(point), other.value(point), blend))
@@ -123,7 +124,20 @@ pub fn Shape.union(take self, other: Shape, blend: F64 = 0.0) -> Shape fails Out
     }
   }
 
-  join = Step.join(Join { blend, back: other.steps.size + 1 })
+  // The shorter list is the one that's copied, so parts can be added from either side.
+  if other.steps.size <= @steps.size { return @joined_to(other, blend, false) }
+
+  other.joined_to(self, blend, true)
+}
+
+fn Shape.joined_to(take self, other: Shape, blend: F64, is_swapped: Bool) -> Shape {
+  claim if succeeds {
+    every point: Vec {
+      identical(result.value(point), joined(@value(point), other.value(point), blend))
+    }
+  }
+
+  join = Step.join(Join { blend, back: other.steps.size + 1, is_swapped })
   join.check()
   spec first = @steps
   @steps.extend(other.steps)
@@ -143,7 +157,7 @@ pub fn Shape.intersection(take self, take other: Shape, blend: F64 = 0.0) -> Sha
 }
 
 // Cuts `other` out of the shape. A `blend` rounds off the edge of the cut.
-pub fn Shape.difference(take self, other: Shape, blend: F64 = 0.0) -> Shape fails OutOfRange {
+pub fn Shape.difference(take self, take other: Shape, blend: F64 = 0.0) -> Shape fails OutOfRange {
   claim if succeeds and blend == 0.0 {
     every point: Vec {
       result.has(point) == (@has(point) and other.value(point) > 0.0)

@@ -55,6 +55,11 @@ test "where two surfaces coincide, the material is the first one's" {
   expect materials_of(a.union(b, blend)) == [first]
   expect materials_of(a.intersection(b, blend)) == [first]
 
+  // It makes no difference which of them has more parts.
+  with_core = b.union(sphere(0.1))
+  expect materials_of(a.union(with_core, blend)) == [first]
+  expect materials_of(with_core.union(a, blend)) == [second]
+
   // This is all that's around the solid, so cutting it away leaves the solid.
   wrapping = box(vec(20.0, 20.0, 20.0)).with_material(second).difference(b)
   expect materials_of(a.difference(wrapping, blend)) == [first]
