@@ -6,7 +6,8 @@ part of shape
 internal data Sample { distance: F64, gradient: Vec, material: Int }
 
 // Returns the distance from a point to the surface, which is negative inside. It's exact for a
-// solid. For a combination it's 0 on the surface and has the right sign, but is an estimate.
+// solid, except inside a torus with no hole. There, and for a combination, it's 0 on the surface
+// and has the right sign, but is an estimate.
 pub fn Shape.distance(self, point: Vec) -> F64 {
   claim identical(result, @value(point))
 

@@ -1,4 +1,4 @@
-// The solids that shapes are made from, each with its exact distance.
+// The solids that shapes are made from, each with its distance.
 
 part solid_proofs
 
