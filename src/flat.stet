@@ -1,0 +1,26 @@
+// Points and rectangles in the plane that an outline is drawn in.
+
+import vectors
+
+pub type Vec2 = vectors.Vec2<F64>
+
+// A rectangle that's lined up with the axes, including its sides.
+internal data Rect { low: Vec2, high: Vec2 }
+
+internal fn Rect.hull(self, other: Rect) -> Rect {
+  Rect { low: @low.min(other.low), high: @high.max(other.high) }
+}
+
+internal fn Rect.meets(self, other: Rect) -> Bool {
+  @low.x <= other.high.x
+    and other.low.x <= @high.x
+    and @low.y <= other.high.y
+    and other.low.y <= @high.y
+}
+
+internal fn Rect.middle(self) -> Vec2 { (@low + @high) * 0.5 }
+
+// Returns a vector's direction, however short it is, or zero if it has none.
+internal fn direction_of(vector: Vec2) -> Vec2 {
+  (vector / vector.max_abs_component()).normalize_or_zero()
+}

@@ -1,0 +1,58 @@
+// Checks an outline that a caller drew.
+
+import ./chain { Chain }
+import ./flat { Vec2 }
+import ./geometry { check_range, max_length }
+import ./segment { Corner, Place }
+
+// One or more loops. A loop's points are joined by straight sides, and the last to the first.
+pub type Outline = List<List<Vec2>>
+
+// `too_few_points` has the loop's index. `sides_meet` has the earlier of the two sides first.
+pub type BadOutline = no_loops | too_few_points(Int) | sides_meet(Place, Place)
+
+pub BadOutline is Shown {
+  fn text(self) -> Text {
+    match self {
+      :no_loops => "an outline needs at least one loop"
+      :too_few_points(index) => "loop {index} has fewer than three different points"
+      :sides_meet(a, b) => "side {a.index} of loop {a.loop_index} crosses or touches side {b.index} of loop {b.loop_index}"
+    }
+  }
+}
+
+// Returns an outline's sides, or fails if they don't mark out a shape.
+internal fn checked(outline: Outline) -> Chain {
+  if outline.is_empty() { fail BadOutline.no_loops }
+
+  var loops = List<List<Corner>>()
+  for loop_index, points in outline { loops.push(corners_of(points, loop_index)) }
+
+  sides = Chain(loops)
+  if sides.clash() is some((first, second)) {
+    (a, b) = (first.place, second.place)
+    is_in_order = (a.loop_index, a.index) < (b.loop_index, b.index)
+    fail if is_in_order { BadOutline.sides_meet(a, b) } else { BadOutline.sides_meet(b, a) }
+  }
+
+  sides
+}
+
+// Of a point's repeats, this keeps the last, which is where the next side starts.
+fn corners_of(points: [Vec2], loop_index: Int) -> List<Corner> {
+  name = "a coordinate in loop {loop_index}"
+  var corners = List<Corner>()
+  for index, point in points {
+    check_range(name, point.x, -max_length, max_length)
+    check_range(name, point.y, -max_length, max_length)
+    if point != points[(index + 1) % points.size] {
+      corners.push(Corner { point, place: Place { loop_index, index } })
+    }
+  }
+
+  if not corners.any(third => third.point != corners[0].point and third.point != corners[1].point) {
+    fail BadOutline.too_few_points(loop_index)
+  }
+
+  corners
+}
