@@ -1,7 +1,7 @@
 // Keeps an outline's sides in a tree of boxes, so that a search only looks at those nearby.
 
 import ./flat { Rect, Vec2 }
-import ./segment { Corner, Segment }
+import ./segment { Corner, Segment, passes_level }
 
 // Some sides that lead from `start` to `end`, or else some whole loops, for which those are the
 // same point. They're all in `box`.
@@ -41,10 +41,8 @@ fn gathered(take loops: List<Chain>) -> Chain {
 
   if loops.size == 1 { return loops.remove(0) }
 
-  var spread = Rect { low: loops[0].box.middle(), high: loops[0].box.middle() }
-  for chain in loops {
-    spread = spread.hull(Rect { low: chain.box.middle(), high: chain.box.middle() })
-  }
+  var spread = Rect.at(loops[0].box.middle())
+  for chain in loops { spread = spread.hull(Rect.at(chain.box.middle())) }
 
   axis = (spread.high - spread.low).dominant_axis()
   loops.sort_by(chain => chain.box.middle().component(axis))
@@ -55,6 +53,55 @@ fn gathered(take loops: List<Chain>) -> Chain {
 
 fn paired(start: Vec2, end: Vec2, take first: Chain, take second: Chain) -> Chain {
   Chain { start, end, box: first.box.hull(second.box), parts: :two(first, second) }
+}
+
+// Whether an odd number of the sides cross the ray from a point toward high x.
+internal fn Chain.crosses_ray(self, from: Vec2) -> Bool {
+  if from.y < @box.low.y or from.y >= @box.high.y or from.x >= @box.high.x { return false }
+
+  // All that's ahead of the point crosses the ray's line just as the ray does.
+  if from.x < @box.low.x { return passes_level(@start, @end, from.y) }
+
+  match @parts {
+    :one(segment) => segment.crosses_ray(from)
+    :two(first, second) => first.crosses_ray(from) != second.crosses_ray(from)
+  }
+}
+
+internal data Nearest { gap: F64, segment: read Segment }
+
+// Returns the side that has the least gap to a rectangle.
+internal fn Chain.nearest(self, rect: Rect) -> Nearest {
+  segment = @first_segment()
+  @nearer(rect, @box.gap(rect), Nearest { gap: segment.gap(rect), segment })
+}
+
+fn Chain.first_segment(self) -> read Segment {
+  match @parts {
+    :one(segment) => segment
+    :two(first, _) => first.first_segment()
+  }
+}
+
+// Returns the nearest side, or `best` if none is nearer than that. `box_gap` is the gap to the box.
+fn Chain.nearer(self, rect: Rect, box_gap: F64, best: Nearest) -> Nearest {
+  if box_gap >= best.gap { return best }
+
+  match @parts {
+    :one(segment) => {
+      gap = segment.gap(rect)
+      if gap < best.gap { Nearest { gap, segment } } else { best }
+    }
+    :two(first, second) => {
+      // Starting with the nearer box lets more of the other be skipped.
+      (first_gap, second_gap) = (first.box.gap(rect), second.box.gap(rect))
+      if first_gap <= second_gap {
+        second.nearer(rect, second_gap, first.nearer(rect, first_gap, best))
+      } else {
+        first.nearer(rect, first_gap, second.nearer(rect, second_gap, best))
+      }
+    }
+  }
 }
 
 // Returns two sides that cross, overlap or touch, if any do.

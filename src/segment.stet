@@ -1,6 +1,8 @@
 // One straight side of an outline.
 
+import vectors { vec2 }
 import ./flat { Rect, Vec2, direction_of }
+import ./geometry { Span, length2 }
 
 // Names a point of an outline, or the side that starts there. Both numbers count from 0, in the
 // lists as the caller gave them.
@@ -16,6 +18,57 @@ internal fn Segment.new(from: Corner, to: Corner) -> Segment {
 }
 
 internal fn Segment.box(self) -> Rect { Rect { low: @start.min(@end), high: @start.max(@end) } }
+
+// Returns the distance from the side to the nearest point of a rectangle. It may be too small for a
+// tilted side, unless the rectangle is a single point.
+internal fn Segment.gap(self, rect: Rect) -> F64 {
+  to_box = @box().gap(rect)
+  if @start.x == @end.x or @start.y == @end.y { return to_box }
+  if rect.has(@start) or rect.has(@end) { return 0.0 }
+
+  before = -span_along(@direction, @start, rect).high
+  past = span_along(@direction, @end, rect).low
+
+  // A search skips a side whose box is too far away, so rounding mustn't bring the side any nearer.
+  max(to_box, length2(max(max(before, past), 0.0), @across(rect).abs().low))
+}
+
+// Returns how far a rectangle's points are from the side's line, counting up toward low x.
+fn Segment.across(self, rect: Rect) -> Span { span_along(@normal(), @start, rect) }
+
+// Returns the normal that points toward low x. A level side's may point up or down.
+internal fn Segment.normal(self) -> Vec2 {
+  if @start.y < @end.y {
+    vec2(-@direction.y, @direction.x)
+  } else {
+    vec2(@direction.y, -@direction.x)
+  }
+}
+
+// Returns how far a rectangle's points are from `origin`, in one direction.
+fn span_along(direction: Vec2, origin: Vec2, rect: Rect) -> Span {
+  x = span_times(rect.low.x - origin.x, rect.high.x - origin.x, direction.x)
+  y = span_times(rect.low.y - origin.y, rect.high.y - origin.y, direction.y)
+  Span { low: x.low + y.low, high: x.high + y.high }
+}
+
+fn span_times(low: F64, high: F64, factor: F64) -> Span {
+  if factor < 0.0 {
+    Span { low: high * factor, high: low * factor }
+  } else {
+    Span { low: low * factor, high: high * factor }
+  }
+}
+
+// Whether the side crosses the ray that goes from a point toward high x. A corner that's on the
+// ray's line counts as below it, and a side that's on the point counts as behind it.
+internal fn Segment.crosses_ray(self, from: Vec2) -> Bool {
+  passes_level(@start, @end, from.y)
+    and from.x < @box().high.x
+    and (from.x <= @box().low.x or @across(Rect.at(from)).low > 0.0)
+}
+
+internal fn passes_level(start: Vec2, end: Vec2, y: F64) -> Bool { (start.y <= y) != (end.y <= y) }
 
 // A smaller angle than this, in radians, counts as none. Rounding can change one by about 1e-15,
 // and a gap of 1e-12 of the largest coordinate makes one of over 3e-13.

@@ -1,0 +1,59 @@
+import random { Rng }
+import vectors { vec2 }
+import /tests/drawings { any_outline, bracket, distance_to_outline, rectangle, star }
+
+// Half of the coordinates are multiples of an eighth, so that points are level with corners or on
+// sides.
+fn any_place(edit rng: Rng) -> Vec2 {
+  Vec2.zero().map(_ => {
+    x = rng.float() * 3.0 - 1.5
+    if rng.chance(0.5) { (x * 8.0).round() / 8.0 } else { x }
+  })
+}
+
+test "a distance is to the nearest side or corner, and is negative inside" {
+  profile = Profile([each(bracket(), bracket().reversed())])
+  expect profile.distance(vec2(0.7, 0.6)).is_near(-0.5, 1e-15)
+  expect profile.distance(vec2(2.0, 2.0)) == 1.0
+  expect profile.distance(vec2(7.0, -4.0)) == 5.0
+}
+
+test "an outline has the distances of a plain model" (seed: u32, is_aligned: Bool) {
+  var rng = random.new(seed)
+  drawing = any_outline(edit rng, is_aligned)
+  profile = Profile(drawing)
+  for _ in 0..200 {
+    point = any_place(edit rng)
+    expect (profile.distance(point) - distance_to_outline(drawing, point)).abs() <= 1e-14
+  }
+}
+
+test "so does one with many points and many holes" {
+  var rng = random.new(1), drawing: Outline = [star(1000, _ => 1.0 + 0.4 * rng.float())]
+  for i in 0..100 {
+    center = vec2(F64(i % 10) - 4.5, F64(i / 10) - 4.5) * 0.125
+    drawing.push(star(5, _ => 0.02 + 0.04 * rng.float()).map(point => point + center))
+  }
+
+  rng.shuffle(edit drawing)
+  profile = Profile(drawing)
+  for _ in 0..500 {
+    point = any_place(edit rng)
+    expect (profile.distance(point) - distance_to_outline(drawing, point)).abs() <= 1e-14
+  }
+}
+
+test "a point on an upright side has a distance of exactly 0" (seed: u32) {
+  var rng = random.new(seed)
+  (a, b) = (any_place(edit rng) * 0.3 - 0.7, any_place(edit rng) * 1e-3 + 0.1)
+  profile = Profile([rectangle(a.x, a.y, b.x, b.y)])
+  within = a.mix(b, rng.float())
+  for point in [
+    vec2(a.x, within.y),
+    vec2(b.x, within.y),
+    vec2(within.x, a.y),
+    vec2(within.x, b.y),
+  ] {
+    expect profile.distance(point) == 0.0
+  }
+}

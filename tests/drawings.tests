@@ -1,0 +1,92 @@
+// Makes outlines for the other tests, and has a plain model of their distances. The model shares no
+// code with the package. It tries every side, and finds what's inside by adding up angles.
+
+import math { pi, tau }
+import random { Rng }
+import vectors { Vec2, vec2 }
+
+pub type Loop = List<Vec2<F64>>
+
+pub fn drawn(points: [(F64, F64)]) -> Loop { points.map(((x, y)) => vec2(x, y)) }
+
+pub fn bracket() -> Loop {
+  drawn([(0.0, 0.0), (4.0, 0.0), (4.0, 1.0), (1.0, 1.0), (1.0, 3.0), (0.0, 3.0)])
+}
+
+pub fn rectangle(left: F64, bottom: F64, right: F64, top: F64) -> Loop {
+  drawn([(left, bottom), (right, bottom), (right, top), (left, top)])
+}
+
+// Returns points at equal angles around the origin.
+pub fn star(count: Int, radius_at: fn(F64) -> F64) -> Loop {
+  List.filled_by(count, i => {
+    angle = tau * F64(i) / F64(count)
+    vec2(angle.cos(), angle.sin()) * radius_at(angle)
+  })
+}
+
+// An outline that's within 1.25 of the origin on each axis. If it `is_aligned`, its coordinates are
+// multiples of a quarter.
+pub fn any_outline(edit rng: Rng, is_aligned: Bool) -> List<Loop> {
+  var loops = if is_aligned { any_terraces(edit rng) } else { any_stars(edit rng) }
+  rng.shuffle(edit loops)
+  loops.map(points => redrawn(edit rng, points))
+}
+
+// Returns the same loop, either way around and from any start, and perhaps with a repeated point.
+pub fn redrawn(edit rng: Rng, points: Loop) -> Loop {
+  start = rng.below(points.size)
+  var turned = points[start..] + points[..start]
+  if rng.chance(0.5) { turned.reverse() }
+  if rng.chance(0.3) { turned.insert(start, turned[start]) }
+  if rng.chance(0.3) { turned.push(turned[0]) }
+  turned
+}
+
+// A star, with up to two smaller ones nested in it, and up to four specks outside it.
+fn any_stars(edit rng: Rng) -> List<Loop> {
+  outer = star(rng.between(3, 12), _ => 0.4 + 0.8 * rng.float())
+  var loops =
+    List.filled_by(rng.between(1, 3), i => outer.map(point => point * (1.0 - 0.35 * F64(i))))
+  for center in rectangle(-1.05, -1.05, 1.05, 1.05) {
+    if rng.chance(0.3) {
+      loops.push(star(3, _ => 0.1 + 0.1 * rng.float()).map(p => p + center))
+    }
+  }
+
+  loops
+}
+
+// Rows that start at the left and have various widths, joined by steps or slopes. There may be a
+// hole. Many of the corners are level with each other, or in a line.
+fn any_terraces(edit rng: Rng) -> List<Loop> {
+  var outer = drawn([(-1.25, -1.0)])
+  for row in 0..=4 {
+    for _ in 0..if 0 < row < 4 { rng.between(1, 2) } else { 1 } {
+      outer.push(vec2(F64(rng.between(-1, 5)) * 0.25, F64(row) * 0.5 - 1.0))
+    }
+  }
+
+  outer.push(vec2(-1.25, 1.0))
+  if rng.chance(0.5) { outer.push(vec2(-1.25, 0.25)) }
+  if rng.chance(0.5) { [outer] } else { [outer, rectangle(-1.0, -0.5, -0.5, 0.25)] }
+}
+
+pub fn distance_to_outline(loops: [Loop], point: Vec2<F64>) -> F64 {
+  var nearest = F64.infinity(), depth = 0
+  for points in loops {
+    var angle = 0.0
+    for i, start in points {
+      (a, b) = (start - point, points[(i + 1) % points.size] - point)
+      if a == b { continue }
+
+      angle += a.cross(b).atan2(a.dot(b))
+      nearest =
+        min(nearest, a.mix(b, (a.dot(a - b) / (a - b).length_squared()).clamp(0.0, 1.0)).length())
+    }
+
+    if angle.abs() > pi { depth += 1 }
+  }
+
+  if depth % 2 == 1 { -nearest } else { nearest }
+}
