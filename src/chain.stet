@@ -68,6 +68,15 @@ internal fn Chain.crosses_ray(self, from: Vec2) -> Bool {
   }
 }
 
+internal fn Chain.stays_out_of(self, rect: Rect, middle: Vec2) -> Bool {
+  if not @box.meets(rect) { return true }
+
+  match @parts {
+    :one(segment) => segment.stays_out_of(rect, middle)
+    :two(first, second) => first.stays_out_of(rect, middle) and second.stays_out_of(rect, middle)
+  }
+}
+
 internal data Nearest { gap: F64, segment: read Segment }
 
 // Returns the side that has the least gap to a rectangle.

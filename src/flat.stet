@@ -14,6 +14,10 @@ internal fn Rect.has(self, point: Vec2) -> Bool {
   @low.x <= point.x <= @high.x and @low.y <= point.y <= @high.y
 }
 
+// A gap is to a rectangle's nearest point. With its corners swapped, the same operations give the
+// gap to its farthest one.
+internal fn Rect.swapped(self) -> Rect { Rect { low: @high, high: @low } }
+
 internal fn Rect.hull(self, other: Rect) -> Rect {
   Rect { low: @low.min(other.low), high: @high.max(other.high) }
 }

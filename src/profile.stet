@@ -2,6 +2,7 @@
 
 import ./chain { Chain }
 import ./flat { Rect, Vec2 }
+import ./geometry { Span }
 import ./outline { Outline }
 
 internal type Profile { sides: Chain }
@@ -12,4 +13,19 @@ internal fn Profile.new(drawing: Outline) -> Profile { Profile { sides: outline.
 internal fn Profile.distance(self, point: Vec2) -> F64 {
   gap = @sides.nearest(Rect.at(point)).gap
   if @sides.crosses_ray(point) { -gap } else { gap }
+}
+
+// Returns limits on `distance` anywhere in a rectangle, which hold exactly. For a single point,
+// they're both its distance.
+internal fn Profile.span(self, rect: Rect) -> Span {
+  nearest = @sides.nearest(rect)
+  (near, far) = (nearest.gap, nearest.segment.gap(rect.swapped()))
+  middle = rect.middle()
+  if not @sides.stays_out_of(rect, middle) { return Span { low: -far, high: far } }
+
+  if @sides.crosses_ray(middle) {
+    Span { low: -far, high: -near }
+  } else {
+    Span { low: near, high: far }
+  }
 }

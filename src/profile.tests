@@ -57,3 +57,64 @@ test "a point on an upright side has a distance of exactly 0" (seed: u32) {
     expect profile.distance(point) == 0.0
   }
 }
+
+// A point on a side, at a corner or anywhere, give or take a rounding error.
+fn any_place_by(edit rng: Rng, drawing: Outline) -> Vec2 {
+  points = drawing[rng.below(drawing.size)]
+  i = rng.below(points.size)
+  place = match rng.below(3) {
+    0 => points[i]
+    1 => points[i].mix(points[(i + 1) % points.size], F64(rng.below(8)) / 8.0)
+    else => any_place(edit rng)
+  }
+
+  place.map(x => if rng.chance(0.2) { x.nextafter(rng.float() * 20.0 - 10.0) } else { x })
+}
+
+test "a rectangle's limits hold exactly at each of its points" (seed: u32, is_aligned: Bool) {
+  var rng = random.new(seed)
+  drawing = any_outline(edit rng, is_aligned)
+  profile = Profile(drawing)
+  sizes = [0.0, 2e-16, 0.01, 0.125, 0.25, 1.0]
+  for _ in 0..100 {
+    corner = any_place_by(edit rng, drawing)
+    other = corner.map(x => x + sizes[rng.below(6)] * if rng.chance(0.5) { 1.0 } else { -1.0 })
+    rect = Rect.at(corner).hull(Rect.at(other))
+    span = profile.span(rect)
+    for _ in 0..20 {
+      point =
+        (rect.middle() + (rect.high - rect.low) * any_place(edit rng)).max(rect.low).min(rect.high)
+      expect span.low <= profile.distance(point) <= span.high
+    }
+  }
+}
+
+test "the limits for a single point are its distance" (seed: u32, is_aligned: Bool) {
+  var rng = random.new(seed)
+  drawing = any_outline(edit rng, is_aligned)
+  profile = Profile(drawing)
+  for _ in 0..200 {
+    point = any_place_by(edit rng, drawing)
+    distance = profile.distance(point)
+    expect profile.span(Rect.at(point)) == Span { low: distance, high: distance }
+  }
+}
+
+test "a rectangle that only touches the sides has one sign" {
+  profile = Profile([bracket()])
+  outside = each(
+    rectangle(-9.0, -9.0, 0.0, 9.0),
+    rectangle(-9.0, -9.0, 9.0, 0.0),
+    rectangle(4.0, -9.0, 9.0, 9.0),
+    rectangle(1.0, 1.0, 9.0, 9.0),
+  )
+
+  expect profile.span(Rect { low: outside[0], high: outside[2] }).low == 0.0
+  expect profile.span(Rect { low: vec2(0.0, 0.0), high: vec2(4.0, 1.0) }).high == 0.0
+}
+
+test "so does one that's beside a tilted side, within its box" {
+  profile = Profile([[vec2(0.0, 0.0), vec2(9.0, 0.0), vec2(each(0.0, 9.0), 9.0)]])
+  expect profile.span(Rect { low: vec2(4.0, 6.0), high: vec2(5.0, 9.0) }).low > 0.0
+  expect profile.span(Rect { low: vec2(4.0, 1.0), high: vec2(5.0, 3.0) }).high < 0.0
+}

@@ -70,6 +70,38 @@ internal fn Segment.crosses_ray(self, from: Vec2) -> Bool {
 
 internal fn passes_level(start: Vec2, end: Vec2, y: F64) -> Bool { (start.y <= y) != (end.y <= y) }
 
+// Whether the side stays out of a rectangle, so that it doesn't divide what's inside the outline
+// from what's outside there. It may run along the rectangle's edge, unless that's where `middle`
+// is, so a part that just touches its region is cleared without a look at each point.
+internal fn Segment.stays_out_of(self, rect: Rect, middle: Vec2) -> Bool {
+  box = @box()
+  if box.high.x <= rect.low.x or box.high.y <= rect.low.y { return true }
+  if box.low.x >= rect.high.x and box.low.x > middle.x { return true }
+  if box.low.y >= rect.high.y and box.low.y > middle.y { return true }
+
+  // A tilted side can pass by a corner. That puts its ends on one hand too, but for rounding.
+  if @across(rect).low > 0.0 or rect.high.x <= box.low.x {
+    return rect.high.x < box.high.x and is_ahead(@start, rect) and is_ahead(@end, rect)
+  }
+
+  @across(rect).high <= 0.0
+    and rect.low.x > box.low.x
+    and is_behind(@start, rect)
+    and is_behind(@end, rect)
+}
+
+// These two say where a corner is for the rays from a rectangle. Both are true if the rays all pass
+// above it, or all below.
+fn is_ahead(corner: Vec2, rect: Rect) -> Bool {
+  corner.x > rect.high.x or not passes_level_of(corner, rect)
+}
+
+fn is_behind(corner: Vec2, rect: Rect) -> Bool {
+  corner.x <= rect.low.x or not passes_level_of(corner, rect)
+}
+
+fn passes_level_of(corner: Vec2, rect: Rect) -> Bool { rect.low.y < corner.y <= rect.high.y }
+
 // A smaller angle than this, in radians, counts as none. Rounding can change one by about 1e-15,
 // and a gap of 1e-12 of the largest coordinate makes one of over 3e-13.
 const least_angle = 1e-14
