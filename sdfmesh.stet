@@ -6,13 +6,19 @@ pub module
 import vectors
 import ./src/contour
 import ./src/cutoff
+import ./src/flat
 import ./src/geometry
 import ./src/grid
 import ./src/mesh as meshes
+import ./src/outline
+import ./src/profile { Profile }
 import ./src/rules
+import ./src/segment
 import ./src/shape
 
 pub type Vec = geometry.Vec
+pub type Vec2 = flat.Vec2
+pub type Outline = outline.Outline
 pub type Shape = shape.Shape
 pub type Region = geometry.Region
 pub type Grid = grid.Grid
@@ -24,10 +30,14 @@ pub type Triangle = meshes.Triangle
 pub type Side = cutoff.Side
 pub type CutOff = cutoff.CutOff
 pub type OutOfRange = geometry.OutOfRange
+pub type BadOutline = outline.BadOutline
+pub type Place = segment.Place
 
 pub fn vec(x: F64, y: F64, z: F64) -> Vec { vectors.vec3(x, y, z) }
 
-// Each solid starts out centered on the origin, with material 0.
+pub fn vec2(x: F64, y: F64) -> Vec2 { vectors.vec2(x, y) }
+
+// Each solid starts out with material 0, and these four are centered on the origin.
 pub fn sphere(radius: F64) -> Shape fails OutOfRange { shape.of_form(:sphere(radius)) }
 
 // `size` is the whole length of the box along each axis.
@@ -41,6 +51,12 @@ pub fn cylinder(radius: F64, height: F64) -> Shape fails OutOfRange {
 // The torus circles the z axis, and `ring_radius` reaches to the middle of its tube.
 pub fn torus(ring_radius: F64, tube_radius: F64) -> Shape fails OutOfRange {
   shape.of_form(:torus(ring_radius, tube_radius))
+}
+
+// The outline stays where it was drawn in x and y, and the solid goes half the height each way
+// along z. A place is in the outline if it's inside an odd number of loops.
+pub fn extrude(drawing: Outline, height: F64) -> Shape fails OutOfRange | BadOutline {
+  shape.of_form(:extrusion(Frozen.of(Profile(drawing)), height))
 }
 
 // Returns the closed mesh of a shape, or fails with CutOff if the shape doesn't fit in the region.

@@ -5,7 +5,7 @@ import ./segment { Corner, Segment, passes_level }
 
 // Some sides that lead from `start` to `end`, or else some whole loops, for which those are the
 // same point. They're all in `box`.
-internal type Chain { start: Vec2, end: Vec2, box: Rect, parts: Parts }
+internal type Chain { start: Vec2, end: Vec2, internal readonly box: Rect, parts: Parts }
 
 // Each level halves a loop or a list of loops, so a tree is under 100 levels deep.
 type Parts = one(Segment) | two(Chain, Chain)

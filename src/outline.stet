@@ -21,21 +21,13 @@ pub BadOutline is Shown {
   }
 }
 
-// Returns an outline's sides, or fails if they don't mark out a shape.
-internal fn checked(outline: Outline) -> Chain {
+// Returns the corners of each of an outline's loops.
+internal fn loops_of(outline: Outline) -> List<List<Corner>> {
   if outline.is_empty() { fail BadOutline.no_loops }
 
   var loops = List<List<Corner>>()
   for loop_index, points in outline { loops.push(corners_of(points, loop_index)) }
-
-  sides = Chain(loops)
-  if sides.clash() is some((first, second)) {
-    (a, b) = (first.place, second.place)
-    is_in_order = (a.loop_index, a.index) < (b.loop_index, b.index)
-    fail if is_in_order { BadOutline.sides_meet(a, b) } else { BadOutline.sides_meet(b, a) }
-  }
-
-  sides
+  loops
 }
 
 // Of a point's repeats, this keeps the last, which is where the next side starts.
@@ -55,4 +47,11 @@ fn corners_of(points: [Vec2], loop_index: Int) -> List<Corner> {
   }
 
   corners
+}
+
+internal fn check_sides(sides: Chain) {
+  (first, second) = sides.clash() else return
+  (a, b) = (first.place, second.place)
+  is_in_order = (a.loop_index, a.index) < (b.loop_index, b.index)
+  fail if is_in_order { BadOutline.sides_meet(a, b) } else { BadOutline.sides_meet(b, a) }
 }

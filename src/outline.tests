@@ -1,6 +1,7 @@
 import random { Rng }
 import vectors { vec2 }
 import ./geometry { OutOfRange }
+import ./profile { Profile }
 
 // A point with whole coordinates, on which the model below is exact.
 type Dot = (Int, Int)
@@ -10,7 +11,7 @@ fn drawn(loops: List<List<Dot>>, scale: F64 = 1.0, shift: F64 = 0.0) -> Outline 
 }
 
 fn refusal(outline: Outline) -> BadOutline? {
-  _ = checked(outline) catch BadOutline(fault) { return fault }
+  _ = Profile(outline) catch BadOutline(fault) { return fault }
   none
 }
 
@@ -50,7 +51,7 @@ test "a flat loop is refused, and so are loops that share a corner" {
 test "a coordinate has the usual limits" {
   bad = each(1.1e30, -1.1e30, F64.nan(), F64.infinity())
   corner = each(vec2(bad, 1.0), vec2(1.0, bad))
-  expect checked([[vec2(0.0, 0.0), vec2(1.0, 0.0), corner]]) fails OutOfRange { .. }
+  expect Profile([[vec2(0.0, 0.0), vec2(1.0, 0.0), corner]]) fails OutOfRange { .. }
   expect refusal(drawn([[(-1, -1), (1, -1), (1, 1)]], scale: 1e30)) is none
 }
 

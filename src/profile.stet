@@ -1,18 +1,54 @@
 // The flat shape that an outline marks out, with its distance.
 
 import ./chain { Chain }
-import ./flat { Rect, Vec2 }
-import ./geometry { Span }
+import ./flat { Rect, Vec2, direction_of }
+import ./geometry { Span, check_range, max_length }
 import ./outline { Outline }
+import ./segment { Corner }
 
-internal type Profile { sides: Chain }
+pub type Profile { loops: List<List<Corner>>, sides: Chain }
 
-internal fn Profile.new(drawing: Outline) -> Profile { Profile { sides: outline.checked(drawing) } }
+pub fn Profile.new(drawing: Outline) -> Profile {
+  loops = outline.loops_of(drawing)
+  sides = Chain(loops)
+  outline.check_sides(sides)
+  Profile { loops, sides }
+}
+
+// The sides aren't checked again, since rounding can only close a gap that was too small to count.
+internal fn Profile.scaled(self, factor: F64) -> Profile {
+  largest = @extent().max_abs_component() * factor
+  check_range("the largest coordinate of an outline", largest, -max_length, max_length)
+  loops =
+    @loops.map(corners => corners.map(corner => Corner { ..corner, point: corner.point * factor }))
+  Profile { sides: Chain(loops), loops }
+}
+
+// Returns how far the outline goes from the origin along each axis, either way.
+internal fn Profile.extent(self) -> Vec2 { @sides.box.low.abs().max(@sides.box.high.abs()) }
 
 // Returns the distance from a point to the nearest side, which is negative inside.
 internal fn Profile.distance(self, point: Vec2) -> F64 {
   gap = @sides.nearest(Rect.at(point)).gap
   if @sides.crosses_ray(point) { -gap } else { gap }
+}
+
+// Returns the direction in which the distance grows.
+internal fn Profile.gradient(self, point: Vec2) -> Vec2 {
+  side = @sides.nearest(Rect.at(point)).segment
+  if side.end_passed_by(point) is some(corner) {
+    return @outward(point, direction_of(point - corner))
+  }
+
+  // The point may be on the side, or next to a corner, so the side's middle decides which way is
+  // out.
+  middle = side.box().middle()
+  @outward(middle, side.normal_toward(middle))
+}
+
+// `away` leads from the nearest side to `point`.
+fn Profile.outward(self, point: Vec2, away: Vec2) -> Vec2 {
+  if @sides.crosses_ray(point) { -away } else { away }
 }
 
 // Returns limits on `distance` anywhere in a rectangle, which hold exactly. For a single point,

@@ -33,11 +33,24 @@ internal fn Segment.gap(self, rect: Rect) -> F64 {
   max(to_box, length2(max(max(before, past), 0.0), @across(rect).abs().low))
 }
 
+// Returns the end that a point is beyond, if it isn't alongside.
+internal fn Segment.end_passed_by(self, point: Vec2) -> Vec2? {
+  if @direction.dot(point - @start) < 0.0 { return @start }
+  if @direction.dot(point - @end) > 0.0 { @end } else { none }
+}
+
+// Returns the normal toward the hand that `crosses_ray` takes a point of this side to be on.
+internal fn Segment.normal_toward(self, point: Vec2) -> Vec2 {
+  normal = @normal()
+  is_toward = if passes_level(@start, @end, point.y) { @crosses_ray(point) } else { normal.y > 0.0 }
+  if is_toward { normal } else { -normal }
+}
+
 // Returns how far a rectangle's points are from the side's line, counting up toward low x.
 fn Segment.across(self, rect: Rect) -> Span { span_along(@normal(), @start, rect) }
 
 // Returns the normal that points toward low x. A level side's may point up or down.
-internal fn Segment.normal(self) -> Vec2 {
+fn Segment.normal(self) -> Vec2 {
   if @start.y < @end.y {
     vec2(-@direction.y, @direction.x)
   } else {

@@ -4,17 +4,25 @@ part solid_proofs
 
 import vectors { vec2, vec3 }
 import extra/space { Mat3 }
+import ./flat { Rect, Vec2 }
 import ./geometry {
   Points, Region, Span, Vec, check_length, check_point, is_in_range, is_length, is_within, length2,
   length3, max_length,
 }
+import ./profile { Profile }
 import ./rounding {
   at_most, length2_is_number, length2_keeps_order, length3_is_number, length3_keeps_order,
   sums_keep_order,
 }
 
-// A cylinder has a radius and a height, and a torus has the radii of its ring and of its tube.
-pub type Form = sphere(F64) | box(Vec) | cylinder(F64, F64) | torus(F64, F64)
+// A cylinder has a radius and a height, and a torus has the radii of its ring and of its tube. An
+// extrusion has a height. Copies of a solid share its profile, which may be large.
+pub type Form =
+  | sphere(F64)
+  | box(Vec)
+  | cylinder(F64, F64)
+  | torus(F64, F64)
+  | extrusion(Frozen<Profile>, F64)
 
 // A form that has been placed in the world. `axes` has the directions of its own x, y and z.
 internal data Solid { form: Form, center: Vec, axes: Mat3<F64>, material: Int = 0 }
@@ -38,6 +46,7 @@ spec fn Form.is_valid(self) -> Bool {
     :sphere(radius) => is_length(radius)
     :box(size) => is_length(size.x) and is_length(size.y) and is_length(size.z)
     :cylinder(a, b) | :torus(a, b) => is_length(a) and is_length(b)
+    :extrusion(_, height) => is_length(height)
   }
 }
 
@@ -56,6 +65,7 @@ internal fn Solid.check(self) {
       check_length("a torus's ring radius", ring)
       check_length("a torus's tube radius", tube)
     }
+    :extrusion(_, height) => check_length("an extrusion's height", height)
   }
 }
 
@@ -69,6 +79,7 @@ internal fn Solid.scaled(self, factor: F64) -> Solid {
     :box(size) => :box(size * factor)
     :cylinder(radius, height) => :cylinder(radius * factor, height * factor)
     :torus(ring, tube) => :torus(ring * factor, tube * factor)
+    :extrusion(profile, height) => :extrusion(Frozen.of(profile.scaled(factor)), height * factor)
   }
 
   Solid { ..self, form, center: @center * factor }
@@ -81,10 +92,11 @@ internal fn Solid.outer_radius(self) -> F64 {
     :box(size) => size.length() * 0.5
     :cylinder(radius, height) => length2(radius, height * 0.5)
     :torus(ring, tube) => ring + tube
+    :extrusion(profile, height) => Vec.of(profile.extent(), height * 0.5).length()
   }
 }
 
-internal fn Solid.distance(self, point: Vec) -> F64 { @form.distance(@to_local(point).abs()) }
+internal fn Solid.distance(self, point: Vec) -> F64 { @form.distance(@to_local(point)) }
 
 // Returns `distance` for each point. Each form has a loop of its own, which is then vectorized.
 internal simd fn Solid.distances(self, points: Points) -> List<F64> {
@@ -96,6 +108,7 @@ internal simd fn Solid.distances(self, points: Points) -> List<F64> {
     :box(size) => @distances_to(:box(size), points)
     :cylinder(radius, height) => @distances_to(:cylinder(radius, height), points)
     :torus(ring, tube) => @distances_to(:torus(ring, tube), points)
+    :extrusion(_, _) => @distances_to(@form, points)
   }
 }
 
@@ -103,13 +116,11 @@ inline fn Solid.distances_to(self, form: Form, points: Points) -> List<F64> {
   require points.ys.size == points.xs.size, points.zs.size == points.xs.size
 
   claim result.size == points.xs.size
-  claim every i, distance in result {
-    identical(distance, form.distance(@to_local(points.at(i)).abs()))
-  }
+  claim every i, distance in result { identical(distance, form.distance(@to_local(points.at(i)))) }
 
   var distances = List.filled(points.xs.size, 0.0)
   for i in 0..distances.size {
-    distances[i] = form.distance(@to_local(vec3(points.xs[i], points.ys[i], points.zs[i])).abs())
+    distances[i] = form.distance(@to_local(vec3(points.xs[i], points.ys[i], points.zs[i])))
   }
 
   distances
@@ -118,9 +129,7 @@ inline fn Solid.distances_to(self, form: Form, points: Points) -> List<F64> {
 // Returns the direction in which the distance grows. It's zero where there's none, as at the center
 // of a sphere.
 internal fn Solid.gradient(self, point: Vec) -> Vec {
-  local = @to_local(point)
-  mirrored = @form.gradient(local.abs())
-  @axes.apply(mirrored * local.map(x => if x < 0.0 { -1.0 } else { 1.0 }))
+  @axes.apply(@form.gradient(@to_local(point)))
 }
 
 fn Solid.to_local(self, point: Vec) -> Vec {
@@ -132,13 +141,15 @@ fn along(axis: Vec, offset: Vec) -> F64 {
   offset.x * axis.x + offset.y * axis.y + offset.z * axis.z
 }
 
-// Every form is its own mirror image on each axis, so `p` has no negative coordinates.
-inline fn Form.distance(self, p: Vec) -> F64 {
+inline fn Form.distance(self, local: Vec) -> F64 {
+  // Apart from a profile, every form is its own mirror image on each axis.
+  p = local.abs()
   match self {
     :sphere(radius) => length3(p.x, p.y, p.z) - radius
     :box(size) => corner3(p.x - size.x * 0.5, p.y - size.y * 0.5, p.z - size.z * 0.5)
     :cylinder(radius, height) => corner2(length2(p.x, p.y) - radius, p.z - height * 0.5)
     :torus(ring, tube) => length2((length2(p.x, p.y) - ring).abs(), p.z) - tube
+    :extrusion(profile, height) => corner2(profile.distance(local.xy()), p.z - height * 0.5)
   }
 }
 
@@ -159,10 +170,11 @@ inline fn corner3(a: F64, b: F64, c: F64) -> F64 {
 // hold exactly, with no margin for error.
 internal fn Solid.span(self, region: Region) -> Span {
   offsets = Region { low: region.low - @center, high: region.high - @center }
-  x = span_along(@axes.x, offsets).abs()
-  y = span_along(@axes.y, offsets).abs()
-  z = span_along(@axes.z, offsets).abs()
-  @form.span(vec3(x.low, y.low, z.low), vec3(x.high, y.high, z.high))
+  @form.span(
+    span_along(@axes.x, offsets),
+    span_along(@axes.y, offsets),
+    span_along(@axes.z, offsets),
+  )
 }
 
 fn span_along(axis: Vec, offsets: Region) -> Span {
@@ -180,26 +192,44 @@ fn corner_toward(axis: Vec, if_negative: Vec, otherwise: Vec) -> Vec {
   )
 }
 
-fn Form.span(self, near: Vec, far: Vec) -> Span {
+fn Form.span(self, x: Span, y: Span, z: Span) -> Span {
+  near = vec3(x.abs().low, y.abs().low, z.abs().low)
+  far = vec3(x.abs().high, y.abs().high, z.abs().high)
   match self {
     :sphere(_) | :box(_) | :cylinder(_, _) => Span { low: @distance(near), high: @distance(far) }
-    :torus(ring, tube) => {
-      across =
-        Span { low: length2(near.x, near.y) - ring, high: length2(far.x, far.y) - ring }.abs()
-      Span { low: length2(across.low, near.z) - tube, high: length2(across.high, far.z) - tube }
+    :torus(ring, tube) => torus_span(ring, tube, near, far)
+    :extrusion(profile, height) => {
+      wall = profile.span(Rect { low: vec2(x.low, y.low), high: vec2(x.high, y.high) })
+      Span {
+        low: corner2(wall.low, near.z - height * 0.5),
+        high: corner2(wall.high, far.z - height * 0.5),
+      }
     }
   }
 }
 
-fn Form.gradient(self, p: Vec) -> Vec {
+fn torus_span(ring: F64, tube: F64, near: Vec, far: Vec) -> Span {
+  across = Span { low: length2(near.x, near.y) - ring, high: length2(far.x, far.y) - ring }.abs()
+  Span { low: length2(across.low, near.z) - tube, high: length2(across.high, far.z) - tube }
+}
+
+fn Form.gradient(self, local: Vec) -> Vec {
+  (p, signs) = (local.abs(), local.map(x => if x < 0.0 { -1.0 } else { 1.0 }))
   match self {
-    :sphere(_) => p.normalize_or_zero()
-    :box(size) => corner_gradient(p - size * 0.5)
+    :sphere(_) => p.normalize_or_zero() * signs
+    :box(size) => corner_gradient(p - size * 0.5) * signs
     :cylinder(radius, height) => {
       faces = vec3(length2(p.x, p.y) - radius, -F64.infinity(), p.z - height * 0.5)
-      revolved(corner_gradient(faces), p)
+      revolved(corner_gradient(faces), p) * signs
     }
-    :torus(ring, _) => revolved(vec3(length2(p.x, p.y) - ring, 0.0, p.z).normalize_or_zero(), p)
+    :torus(ring, _) =>
+      revolved(vec3(length2(p.x, p.y) - ring, 0.0, p.z).normalize_or_zero(), p) * signs
+    :extrusion(profile, height) => {
+      shares =
+        corner_gradient(vec3(profile.distance(local.xy()), -F64.infinity(), p.z - height * 0.5))
+      wall = if shares.x == 0.0 { Vec2.zero() } else { profile.gradient(local.xy()) }
+      Vec.of(wall * shares.x, shares.z * signs.z)
+    }
   }
 }
 

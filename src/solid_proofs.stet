@@ -11,14 +11,15 @@ internal proof fn solid_has_distance(solid: Solid, point: Vec) {
   along_is_number(solid.axes.x, offset)
   along_is_number(solid.axes.y, offset)
   along_is_number(solid.axes.z, offset)
-  form_has_distance(solid.form, solid.to_local(point).abs())
+  form_has_distance(solid.form, solid.to_local(point))
 }
 
-proof fn form_has_distance(form: Form, p: Vec) {
-  require form.is_valid(), is_within(p, 1e52)
+proof fn form_has_distance(form: Form, local: Vec) {
+  require form.is_valid(), is_within(local, 1e52)
 
-  claim not form.distance(p).is_nan()
+  claim not form.distance(local).is_nan()
 
+  p = local.abs()
   match form {
     :sphere(_) => length3_is_number(p.x, p.y, p.z)
     :box(size) => {
@@ -28,6 +29,8 @@ proof fn form_has_distance(form: Form, p: Vec) {
     :cylinder(radius, height) =>
       length2_is_number(max(length2(p.x, p.y) - radius, 0.0), max(p.z - height * 0.5, 0.0))
     :torus(ring, _) => length2_is_number((length2(p.x, p.y) - ring).abs(), p.z)
+    :extrusion(profile, height) =>
+      length2_is_number(max(profile.distance(local.xy()), 0.0), max(p.z - height * 0.5, 0.0))
   }
 }
 
@@ -48,11 +51,10 @@ internal proof fn solid_keeps_to_span(solid: Solid, region: Region, point: Vec) 
   along_keeps_to_span(solid.axes.y, offsets, offset)
   along_keeps_to_span(solid.axes.z, offsets, offset)
 
-  x = span_along(solid.axes.x, offsets).abs()
-  y = span_along(solid.axes.y, offsets).abs()
-  z = span_along(solid.axes.z, offsets).abs()
-  (near, far) = (vec3(x.low, y.low, z.low), vec3(x.high, y.high, z.high))
-  form_keeps_to_span(solid.form, near, solid.to_local(point).abs(), far)
+  x = span_along(solid.axes.x, offsets)
+  y = span_along(solid.axes.y, offsets)
+  z = span_along(solid.axes.z, offsets)
+  form_keeps_to_span(solid.form, x, y, z, solid.to_local(point))
 }
 
 spec fn is_at_most(a: Vec, b: Vec) -> Bool {
@@ -66,9 +68,7 @@ spec fn is_mirrored(p: Vec) -> Bool {
 proof fn along_keeps_to_span(axis: Vec, offsets: Region, offset: Vec) {
   require is_at_most(offsets.low, offset), is_at_most(offset, offsets.high)
 
-  claim span_along(axis, offsets).abs().admits(along(axis, offset).abs())
-  claim at_most(0.0, span_along(axis, offsets).abs().low)
-    and at_most(0.0, along(axis, offset).abs())
+  claim span_along(axis, offsets).admits(along(axis, offset))
 
   along_keeps_order(axis, corner_toward(axis, offsets.high, offsets.low), offset)
   along_keeps_order(axis, offset, corner_toward(axis, offsets.low, offsets.high))
@@ -89,14 +89,17 @@ proof fn along_keeps_order(axis: Vec, a: Vec, b: Vec) {
   sums_keep_order(p.x + p.y, p.z, q.x + q.y, q.z)
 }
 
-proof fn form_keeps_to_span(form: Form, near: Vec, p: Vec, far: Vec) {
-  require is_mirrored(near), is_mirrored(p), is_at_most(near, p), is_at_most(p, far)
+proof fn form_keeps_to_span(form: Form, x: Span, y: Span, z: Span, local: Vec) {
+  require x.admits(local.x), y.admits(local.y), z.admits(local.z)
 
-  claim form.span(near, far).admits(form.distance(p))
+  claim form.span(x, y, z).admits(form.distance(local))
 
+  near = vec3(x.abs().low, y.abs().low, z.abs().low)
+  far = vec3(x.abs().high, y.abs().high, z.abs().high)
+  p = local.abs()
   if form is :torus(ring, tube) {
     torus_keeps_to_span(ring, tube, near, p, far)
-  } else {
+  } else if form is not :extrusion(_, _) {
     // The other forms' distances only grow away from the center.
     convex_form_keeps_order(form, near, p)
     convex_form_keeps_order(form, p, far)
@@ -106,7 +109,7 @@ proof fn form_keeps_to_span(form: Form, near: Vec, p: Vec, far: Vec) {
 proof fn torus_keeps_to_span(ring: F64, tube: F64, near: Vec, p: Vec, far: Vec) {
   require is_mirrored(near), is_mirrored(p), is_at_most(near, p), is_at_most(p, far)
 
-  claim Form.torus(ring, tube).span(near, far).admits(Form.torus(ring, tube).distance(p))
+  claim torus_span(ring, tube, near, far).admits(Form.torus(ring, tube).distance(p))
 
   ring_keeps_order(near.x, near.y, p.x, p.y, ring)
   ring_keeps_order(p.x, p.y, far.x, far.y, ring)
@@ -125,7 +128,7 @@ proof fn ring_keeps_order(x: F64, y: F64, big_x: F64, big_y: F64, radius: F64) {
 }
 
 proof fn convex_form_keeps_order(form: Form, p: Vec, q: Vec) {
-  require form is not :torus(_, _), is_mirrored(p), is_at_most(p, q)
+  require form is :sphere(_) | :box(_) | :cylinder(_, _), is_mirrored(p), is_at_most(p, q)
 
   claim at_most(form.distance(p), form.distance(q))
 
