@@ -89,6 +89,12 @@ test "a rectangle's limits hold exactly at each of its points" (seed: u32, is_al
   }
 }
 
+test "a point that's level with the lowest corner is outside, however near it is" {
+  corner = vec2(-0.47806527049408337, -0.8280333378299098)
+  profile = Profile([[vec2(1.0564234493691127, 0.0), corner, vec2(-0.3, 0.5)]])
+  expect profile.distance(vec2(corner.x.nextafter(each(-1.0, 1.0)), corner.y)) > 0.0
+}
+
 test "the limits for a single point are its distance" (seed: u32, is_aligned: Bool) {
   var rng = random.new(seed)
   drawing = any_outline(edit rng, is_aligned)

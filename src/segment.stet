@@ -76,9 +76,13 @@ fn span_times(low: F64, high: F64, factor: F64) -> Span {
 // Whether the side crosses the ray that goes from a point toward high x. A corner that's on the
 // ray's line counts as below it, and a side that's on the point counts as behind it.
 internal fn Segment.crosses_ray(self, from: Vec2) -> Bool {
-  passes_level(@start, @end, from.y)
-    and from.x < @box().high.x
-    and (from.x <= @box().low.x or @across(Rect.at(from)).low > 0.0)
+  if not passes_level(@start, @end, from.y) { return false }
+
+  // Both sides at a corner have to agree on whether a ray goes through it, so that isn't rounded.
+  if from.y == @start.y { return from.x < @start.x }
+  if from.y == @end.y { return from.x < @end.x }
+
+  from.x < @box().high.x and (from.x <= @box().low.x or @across(Rect.at(from)).low > 0.0)
 }
 
 internal fn passes_level(start: Vec2, end: Vec2, y: F64) -> Bool { (start.y <= y) != (end.y <= y) }
@@ -91,9 +95,10 @@ internal fn Segment.stays_out_of(self, rect: Rect, middle: Vec2) -> Bool {
   if box.high.x <= rect.low.x or box.high.y <= rect.low.y { return true }
   if box.low.x >= rect.high.x and box.low.x > middle.x { return true }
   if box.low.y >= rect.high.y and box.low.y > middle.y { return true }
+  if rect.low == rect.high { return true }
 
-  // A tilted side can pass by a corner. That puts its ends on one hand too, but for rounding.
-  if @across(rect).low > 0.0 or rect.high.x <= box.low.x {
+  // Otherwise its line has to miss the rectangle. Apart from rounding, the other tests follow.
+  if @across(rect).low > 0.0 {
     return rect.high.x < box.high.x and is_ahead(@start, rect) and is_ahead(@end, rect)
   }
 
@@ -103,17 +108,15 @@ internal fn Segment.stays_out_of(self, rect: Rect, middle: Vec2) -> Bool {
     and is_behind(@end, rect)
 }
 
-// These two say where a corner is for the rays from a rectangle. Both are true if the rays all pass
-// above it, or all below.
+// These two say where a corner is for the rays from a rectangle. Both are true if it's above or
+// below them all.
 fn is_ahead(corner: Vec2, rect: Rect) -> Bool {
-  corner.x > rect.high.x or not passes_level_of(corner, rect)
+  corner.x > rect.high.x or not (rect.low.y <= corner.y <= rect.high.y)
 }
 
 fn is_behind(corner: Vec2, rect: Rect) -> Bool {
-  corner.x <= rect.low.x or not passes_level_of(corner, rect)
+  corner.x <= rect.low.x or not (rect.low.y <= corner.y <= rect.high.y)
 }
-
-fn passes_level_of(corner: Vec2, rect: Rect) -> Bool { rect.low.y < corner.y <= rect.high.y }
 
 // A smaller angle than this, in radians, counts as none. Rounding can change one by about 1e-15,
 // and a gap of 1e-12 of the largest coordinate makes one of over 3e-13.
