@@ -33,8 +33,18 @@ internal fn Profile.distance(self, point: Vec2) -> F64 {
   if @sides.crosses_ray(point) { -gap } else { gap }
 }
 
-// Returns the direction in which the distance grows.
-internal fn Profile.gradient(self, point: Vec2) -> Vec2 {
+// Returns the direction in which the distance grows from `lower` to `higher`, which may be the same
+// point. The side that's nearest to one of them may just run alongside them. That's `lower` at an
+// outer corner, and `higher` at an inner one.
+internal fn Profile.gradient(self, higher: Vec2, lower: Vec2) -> Vec2 {
+  at_higher = @gradient_at(higher)
+  if lower == higher { return at_higher }
+
+  (at_lower, step) = (@gradient_at(lower), higher - lower)
+  if at_lower.dot(step) > at_higher.dot(step) { at_lower } else { at_higher }
+}
+
+fn Profile.gradient_at(self, point: Vec2) -> Vec2 {
   side = @sides.nearest(Rect.at(point)).segment
   if side.end_passed_by(point) is some(corner) {
     return @outward(point, direction_of(point - corner))

@@ -152,7 +152,7 @@ inline fn Shape.follow(self, inner: Probe, outer: Probe, edit pending: List<Shar
     (lower, higher) = if share.weight > 0.0 { (inner, outer) } else { (outer, inner) }
     match @steps[at] {
       :solid(solid) => {
-        sample.gradient += solid.gradient(higher.point) * share.weight
+        sample.gradient += solid.gradient(higher.point, lower.point) * share.weight
         if share.is_nearest { sample.material = solid.material }
         share = pending.pop() else return sample
       }

@@ -127,9 +127,9 @@ inline fn Solid.distances_to(self, form: Form, points: Points) -> List<F64> {
 }
 
 // Returns the direction in which the distance grows. It's zero where there's none, as at the center
-// of a sphere.
-internal fn Solid.gradient(self, point: Vec) -> Vec {
-  @axes.apply(@form.gradient(@to_local(point)))
+// of a sphere. `lower` is the same point, or one just across a surface where the distance is less.
+internal fn Solid.gradient(self, point: Vec, lower: Vec) -> Vec {
+  @axes.apply(@form.gradient(@to_local(point), @to_local(lower)))
 }
 
 fn Solid.to_local(self, point: Vec) -> Vec {
@@ -213,7 +213,7 @@ fn torus_span(ring: F64, tube: F64, near: Vec, far: Vec) -> Span {
   Span { low: length2(across.low, near.z) - tube, high: length2(across.high, far.z) - tube }
 }
 
-fn Form.gradient(self, local: Vec) -> Vec {
+fn Form.gradient(self, local: Vec, lower: Vec) -> Vec {
   (p, signs) = (local.abs(), local.map(x => if x < 0.0 { -1.0 } else { 1.0 }))
   match self {
     :sphere(_) => p.normalize_or_zero() * signs
@@ -227,7 +227,7 @@ fn Form.gradient(self, local: Vec) -> Vec {
     :extrusion(profile, height) => {
       shares =
         corner_gradient(vec3(profile.distance(local.xy()), -F64.infinity(), p.z - height * 0.5))
-      wall = if shares.x == 0.0 { Vec2.zero() } else { profile.gradient(local.xy()) }
+      wall = if shares.x == 0.0 { Vec2.zero() } else { profile.gradient(local.xy(), lower.xy()) }
       Vec.of(wall * shares.x, shares.z * signs.z)
     }
   }

@@ -90,3 +90,8 @@ pub fn distance_to_outline(loops: [Loop], point: Vec2<F64>) -> F64 {
 
   if depth % 2 == 1 { -nearest } else { nearest }
 }
+
+// No point of the outline is further than this from the origin.
+pub fn radius_of(loops: [Loop]) -> F64 {
+  loops.flat_map(points => points.map(point => point.length())).max() else panic("it has points")
+}

@@ -3,7 +3,8 @@
 // another.
 
 import random { Rng }
-import sdfmesh { Mesh, Region, Vec, mesh, vec }
+import sdfmesh { Mesh, Outline, Region, Vec, mesh, vec, vec2 }
+import ./drawings { rectangle, redrawn }
 import ./generated { cube }
 import ./recipes { Recipe }
 
@@ -69,6 +70,52 @@ test "upright boxes, however they're combined, have all their triangles on the s
   recipe = any_combination(edit rng, first, second)
 
   reach = cube(17.0 * cell_size)
+  region = Region { low: center + reach.low, high: center + reach.high }
+  expect stray_triangles(mesh(recipe.build(), region, cell_size), recipe) == 0
+}
+
+// Two rows, one wider than the other at each end, in a frame that may make them a hole.
+fn any_steps(edit rng: Rng, center: Vec, cell_size: F64) -> Outline {
+  (xs, ys) = (any_faces(edit rng).sorted(), any_faces(edit rng).sorted())
+  (left, right) = (1 + rng.below(2), 3 + rng.below(2))
+  (other_left, other_right) = (3 - left, 7 - right)
+  steps = [
+    (left, 1),
+    (right, 1),
+    (right, 2),
+    (other_right, 2),
+    (other_right, 4),
+    (other_left, 4),
+    (other_left, 2),
+    (left, 2),
+  ]
+  var loops: Outline = [steps.map(((x, y)) => vec2(xs[x], ys[y]))]
+  if rng.chance(0.3) { loops.push(rectangle(xs[0], ys[0], xs[5], ys[5])) }
+
+  is_flipped = rng.chance(0.5)
+  loops.map(
+    points => redrawn(edit rng, points).map(
+      point => center.xy() + (if is_flipped { vec2(point.y, point.x) } else { point }) * cell_size
+    )
+  )
+}
+
+test "so has an extruded outline with upright sides, at its inner corners too" (seed: u32) {
+  set_time_limit(120s)
+  var rng = random.new(seed)
+  cell_size = rng.choice([0.1, 0.05, 0.3, 0.7, 0.25]) else panic("there are sizes")
+  shift = rng.choice([0.0, 0.0, 17.0, 1e6, 1e10]) else panic("there are shifts")
+  center = vec(shift, -shift, 0.0) * cell_size
+  part =
+    Recipe.extrude(any_steps(edit rng, center, cell_size), F64(rng.between(6, 7)) * 2.0 * cell_size)
+  slab = Recipe.with_material(:moved(:box(vec(37.0, 37.0, 6.0) * cell_size), center), 1)
+  recipe = match rng.below(4) {
+    0 => Recipe.difference(slab, part, 0.0)
+    1 => Recipe.union(slab, part, 0.0)
+    else => part
+  }
+
+  reach = cube(20.0 * cell_size)
   region = Region { low: center + reach.low, high: center + reach.high }
   expect stray_triangles(mesh(recipe.build(), region, cell_size), recipe) == 0
 }
