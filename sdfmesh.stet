@@ -59,6 +59,12 @@ pub fn extrude(drawing: Outline, height: F64) -> Shape fails OutOfRange | BadOut
   shape.of_form(:extrusion(Frozen.of(Profile(drawing)), height))
 }
 
+// Turns an outline all the way around the z axis. A point's first coordinate is its distance from
+// the axis, and its second is its z. A side that lies along the axis isn't a surface.
+pub fn revolve(drawing: Outline) -> Shape fails OutOfRange | BadOutline {
+  shape.of_form(:revolution(Frozen.of(Profile(drawing, is_revolved: true))))
+}
+
 // Returns the closed mesh of a shape, or fails with CutOff if the shape doesn't fit in the region.
 pub fn mesh(subject: Shape, region: Region, cell_size: F64) -> Mesh fails OutOfRange | CutOff {
   claim if succeeds { identical(result.grid, Grid(region, cell_size)) }

@@ -10,17 +10,17 @@ internal type Chain { start: Vec2, end: Vec2, internal readonly box: Rect, parts
 // Each level halves a loop or a list of loops, so a tree is under 100 levels deep.
 type Parts = one(Segment) | two(Chain, Chain)
 
-internal fn Chain.new(loops: [List<Corner>]) -> Chain {
-  gathered(loops.map(corners => along(corners, 0, corners.size)))
+internal fn Chain.new(loops: [List<Corner>], is_revolved: Bool) -> Chain {
+  gathered(loops.map(corners => along(corners, 0, corners.size, is_revolved)))
 }
 
 // Returns a loop's sides from one corner to a later one. The last side goes back to the first.
-fn along(corners: [Corner], from: Int, to: Int) -> Chain {
+fn along(corners: [Corner], from: Int, to: Int, is_revolved: Bool) -> Chain {
   require 0 <= from < to <= corners.size
   decreases to - from
 
   if to - from == 1 {
-    segment = Segment(corners[from], corners[if to == corners.size { 0 } else { to }])
+    segment = Segment(corners[from], corners[if to == corners.size { 0 } else { to }], is_revolved)
     return Chain {
       start: segment.start,
       end: segment.end,
@@ -30,7 +30,8 @@ fn along(corners: [Corner], from: Int, to: Int) -> Chain {
   }
 
   middle = from + (to - from) / 2
-  (first, second) = (along(corners, from, middle), along(corners, middle, to))
+  first = along(corners, from, middle, is_revolved)
+  second = along(corners, middle, to, is_revolved)
   paired(first.start, second.end, first, second)
 }
 

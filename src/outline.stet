@@ -9,7 +9,12 @@ import ./segment { Corner, Place }
 pub type Outline = List<List<Vec2>>
 
 // `too_few_points` has the loop's index. `sides_meet` has the earlier of the two sides first.
-pub type BadOutline = no_loops | too_few_points(Int) | sides_meet(Place, Place)
+// `negative_radius` has a point that can't be revolved.
+pub type BadOutline =
+  | no_loops
+  | too_few_points(Int)
+  | sides_meet(Place, Place)
+  | negative_radius(Place)
 
 pub BadOutline is Shown {
   fn text(self) -> Text {
@@ -17,29 +22,30 @@ pub BadOutline is Shown {
       :no_loops => "an outline needs at least one loop"
       :too_few_points(index) => "loop {index} has fewer than three different points"
       :sides_meet(a, b) => "side {a.index} of loop {a.loop_index} crosses or touches side {b.index} of loop {b.loop_index}"
+      :negative_radius(at) => "point {at.index} of loop {at.loop_index} can't be revolved, as its first coordinate is negative"
     }
   }
 }
 
 // Returns the corners of each of an outline's loops.
-internal fn loops_of(outline: Outline) -> List<List<Corner>> {
+internal fn loops_of(outline: Outline, is_revolved: Bool) -> List<List<Corner>> {
   if outline.is_empty() { fail BadOutline.no_loops }
 
   var loops = List<List<Corner>>()
-  for loop_index, points in outline { loops.push(corners_of(points, loop_index)) }
+  for loop_index, points in outline { loops.push(corners_of(points, loop_index, is_revolved)) }
   loops
 }
 
 // Of a point's repeats, this keeps the last, which is where the next side starts.
-fn corners_of(points: [Vec2], loop_index: Int) -> List<Corner> {
+fn corners_of(points: [Vec2], loop_index: Int, is_revolved: Bool) -> List<Corner> {
   name = "a coordinate in loop {loop_index}"
   var corners = List<Corner>()
   for index, point in points {
     check_range(name, point.x, -max_length, max_length)
     check_range(name, point.y, -max_length, max_length)
-    if point != points[(index + 1) % points.size] {
-      corners.push(Corner { point, place: Place { loop_index, index } })
-    }
+    place = Place { loop_index, index }
+    if is_revolved and point.x < 0.0 { fail BadOutline.negative_radius(place) }
+    if point != points[(index + 1) % points.size] { corners.push(Corner { point, place }) }
   }
 
   if not corners.any(third => third.point != corners[0].point and third.point != corners[1].point) {

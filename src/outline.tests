@@ -74,6 +74,8 @@ test "a refusal says what was wrong" {
   expect "{BadOutline.too_few_points(2)}" == "loop 2 has fewer than three different points"
   expect "{BadOutline.sides_meet(side(0, 1), side(2, 3))}"
     == "side 1 of loop 0 crosses or touches side 3 of loop 2"
+  expect "{BadOutline.negative_radius(side(1, 4))}"
+    == "point 4 of loop 1 can't be revolved, as its first coordinate is negative"
 }
 
 // A plain model, which tries every pair of sides in exact arithmetic. `rank` counts a loop's sides

@@ -6,13 +6,13 @@ import ./geometry { Span, check_range, max_length }
 import ./outline { Outline }
 import ./segment { Corner }
 
-pub type Profile { loops: List<List<Corner>>, sides: Chain }
+pub type Profile { loops: List<List<Corner>>, is_revolved: Bool, sides: Chain }
 
-pub fn Profile.new(drawing: Outline) -> Profile {
-  loops = outline.loops_of(drawing)
-  sides = Chain(loops)
+pub fn Profile.new(drawing: Outline, is_revolved: Bool = false) -> Profile {
+  loops = outline.loops_of(drawing, is_revolved)
+  sides = Chain(loops, is_revolved)
   outline.check_sides(sides)
-  Profile { loops, sides }
+  Profile { loops, is_revolved, sides }
 }
 
 // The sides aren't checked again, since rounding can only close a gap that was too small to count.
@@ -21,7 +21,7 @@ internal fn Profile.scaled(self, factor: F64) -> Profile {
   check_range("the largest coordinate of an outline", largest, -max_length, max_length)
   loops =
     @loops.map(corners => corners.map(corner => Corner { ..corner, point: corner.point * factor }))
-  Profile { sides: Chain(loops), loops }
+  Profile { sides: Chain(loops, @is_revolved), loops, is_revolved: @is_revolved }
 }
 
 // Returns how far the outline goes from the origin along each axis, either way.

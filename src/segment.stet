@@ -10,11 +10,13 @@ pub data Place { loop_index: Int, index: Int }
 
 internal data Corner { point: Vec2, place: Place }
 
-internal data Segment { start: Vec2, end: Vec2, direction: Vec2, place: Place }
+// A side that `is_on_axis` of a revolution closes its loop, but isn't a surface.
+internal data Segment { start: Vec2, end: Vec2, direction: Vec2, place: Place, is_on_axis: Bool }
 
-internal fn Segment.new(from: Corner, to: Corner) -> Segment {
+internal fn Segment.new(from: Corner, to: Corner, is_revolved: Bool) -> Segment {
   (start, end) = (from.point, to.point)
-  Segment { start, end, direction: direction_of(end - start), place: from.place }
+  is_on_axis = is_revolved and start.x == 0.0 and end.x == 0.0
+  Segment { start, end, direction: direction_of(end - start), place: from.place, is_on_axis }
 }
 
 internal fn Segment.box(self) -> Rect { Rect { low: @start.min(@end), high: @start.max(@end) } }
@@ -22,6 +24,8 @@ internal fn Segment.box(self) -> Rect { Rect { low: @start.min(@end), high: @sta
 // Returns the distance from the side to the nearest point of a rectangle. It may be too small for a
 // tilted side, unless the rectangle is a single point.
 internal fn Segment.gap(self, rect: Rect) -> F64 {
+  if @is_on_axis { return F64.infinity() }
+
   to_box = @box().gap(rect)
   if @start.x == @end.x or @start.y == @end.y { return to_box }
   if rect.has(@start) or rect.has(@end) { return 0.0 }

@@ -23,6 +23,7 @@ pub type Form =
   | cylinder(F64, F64)
   | torus(F64, F64)
   | extrusion(Frozen<Profile>, F64)
+  | revolution(Frozen<Profile>)
 
 // A form that has been placed in the world. `axes` has the directions of its own x, y and z.
 internal data Solid { form: Form, center: Vec, axes: Mat3<F64>, material: Int = 0 }
@@ -47,6 +48,7 @@ spec fn Form.is_valid(self) -> Bool {
     :box(size) => is_length(size.x) and is_length(size.y) and is_length(size.z)
     :cylinder(a, b) | :torus(a, b) => is_length(a) and is_length(b)
     :extrusion(_, height) => is_length(height)
+    :revolution(_) => true
   }
 }
 
@@ -66,6 +68,7 @@ internal fn Solid.check(self) {
       check_length("a torus's tube radius", tube)
     }
     :extrusion(_, height) => check_length("an extrusion's height", height)
+    :revolution(_) => {}
   }
 }
 
@@ -80,6 +83,7 @@ internal fn Solid.scaled(self, factor: F64) -> Solid {
     :cylinder(radius, height) => :cylinder(radius * factor, height * factor)
     :torus(ring, tube) => :torus(ring * factor, tube * factor)
     :extrusion(profile, height) => :extrusion(Frozen.of(profile.scaled(factor)), height * factor)
+    :revolution(profile) => :revolution(Frozen.of(profile.scaled(factor)))
   }
 
   Solid { ..self, form, center: @center * factor }
@@ -93,6 +97,7 @@ internal fn Solid.outer_radius(self) -> F64 {
     :cylinder(radius, height) => length2(radius, height * 0.5)
     :torus(ring, tube) => ring + tube
     :extrusion(profile, height) => Vec.of(profile.extent(), height * 0.5).length()
+    :revolution(profile) => profile.extent().length()
   }
 }
 
@@ -108,7 +113,7 @@ internal simd fn Solid.distances(self, points: Points) -> List<F64> {
     :box(size) => @distances_to(:box(size), points)
     :cylinder(radius, height) => @distances_to(:cylinder(radius, height), points)
     :torus(ring, tube) => @distances_to(:torus(ring, tube), points)
-    :extrusion(_, _) => @distances_to(@form, points)
+    :extrusion(_, _) | :revolution(_) => @distances_to(@form, points)
   }
 }
 
@@ -150,8 +155,12 @@ inline fn Form.distance(self, local: Vec) -> F64 {
     :cylinder(radius, height) => corner2(length2(p.x, p.y) - radius, p.z - height * 0.5)
     :torus(ring, tube) => length2((length2(p.x, p.y) - ring).abs(), p.z) - tube
     :extrusion(profile, height) => corner2(profile.distance(local.xy()), p.z - height * 0.5)
+    :revolution(profile) => profile.distance(unrevolved(local))
   }
 }
+
+// Returns a point's distance from the z axis, and its height.
+inline fn unrevolved(local: Vec) -> Vec2 { vec2(length2(local.x.abs(), local.y.abs()), local.z) }
 
 // These take the distances to faces that meet at right angles, and return the distance to the solid
 // behind them all.
@@ -205,6 +214,10 @@ fn Form.span(self, x: Span, y: Span, z: Span) -> Span {
         high: corner2(wall.high, far.z - height * 0.5),
       }
     }
+    :revolution(profile) => profile.span(Rect {
+      low: vec2(length2(near.x, near.y), z.low),
+      high: vec2(length2(far.x, far.y), z.high),
+    })
   }
 }
 
@@ -229,6 +242,10 @@ fn Form.gradient(self, local: Vec, lower: Vec) -> Vec {
         corner_gradient(vec3(profile.distance(local.xy()), -F64.infinity(), p.z - height * 0.5))
       wall = if shares.x == 0.0 { Vec2.zero() } else { profile.gradient(local.xy(), lower.xy()) }
       Vec.of(wall * shares.x, shares.z * signs.z)
+    }
+    :revolution(profile) => {
+      flat = profile.gradient(unrevolved(local), unrevolved(lower))
+      revolved(vec3(flat.x, 0.0, flat.y), local)
     }
   }
 }

@@ -31,6 +31,7 @@ proof fn form_has_distance(form: Form, local: Vec) {
     :torus(ring, _) => length2_is_number((length2(p.x, p.y) - ring).abs(), p.z)
     :extrusion(profile, height) =>
       length2_is_number(max(profile.distance(local.xy()), 0.0), max(p.z - height * 0.5, 0.0))
+    :revolution(_) => {}
   }
 }
 
@@ -99,7 +100,7 @@ proof fn form_keeps_to_span(form: Form, x: Span, y: Span, z: Span, local: Vec) {
   p = local.abs()
   if form is :torus(ring, tube) {
     torus_keeps_to_span(ring, tube, near, p, far)
-  } else if form is not :extrusion(_, _) {
+  } else if form is not :extrusion(_, _) | :revolution(_) {
     // The other forms' distances only grow away from the center.
     convex_form_keeps_order(form, near, p)
     convex_form_keeps_order(form, p, far)

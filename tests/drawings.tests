@@ -3,7 +3,7 @@
 
 import math { pi, tau }
 import random { Rng }
-import vectors { Vec2, vec2 }
+import vectors { Vec2, Vec3, vec2 }
 
 pub type Loop = List<Vec2<F64>>
 
@@ -31,6 +31,15 @@ pub fn any_outline(edit rng: Rng, is_aligned: Bool) -> List<Loop> {
   var loops = if is_aligned { any_terraces(edit rng) } else { any_stars(edit rng) }
   rng.shuffle(edit loops)
   loops.map(points => redrawn(edit rng, points))
+}
+
+// An outline to revolve, which is within 1.5 of the origin on each axis. It often has a corner or
+// some sides on the axis.
+pub fn any_section(edit rng: Rng, is_aligned: Bool) -> List<Loop> {
+  loops = any_outline(edit rng, is_aligned)
+  left = loops.flat_map(points => points.map(point => point.x)).min() else panic("it has points")
+  gap = if rng.chance(0.7) { 0.0 } else { 0.25 }
+  loops.map(points => points.map(point => vec2((point.x - left) * 0.5 + gap, point.y)))
 }
 
 // Returns the same loop, either way around and from any start, and perhaps with a repeated point.
@@ -72,7 +81,12 @@ fn any_terraces(edit rng: Rng) -> List<Loop> {
   if rng.chance(0.5) { [outer] } else { [outer, rectangle(-1.0, -0.5, -0.5, 0.25)] }
 }
 
-pub fn distance_to_outline(loops: [Loop], point: Vec2<F64>) -> F64 {
+// A point on the axis may be on a side, so it's nudged off it, too little to change its distance.
+pub fn distance_to_revolution(loops: [Loop], point: Vec3<F64>) -> F64 {
+  distance_to_outline(loops, vec2(max(point.xy().length(), 1e-15), point.z), is_revolved: true)
+}
+
+pub fn distance_to_outline(loops: [Loop], point: Vec2<F64>, is_revolved: Bool = false) -> F64 {
   var nearest = F64.infinity(), depth = 0
   for points in loops {
     var angle = 0.0
@@ -81,6 +95,8 @@ pub fn distance_to_outline(loops: [Loop], point: Vec2<F64>) -> F64 {
       if a == b { continue }
 
       angle += a.cross(b).atan2(a.dot(b))
+      if is_revolved and start.x == 0.0 and points[(i + 1) % points.size].x == 0.0 { continue }
+
       nearest =
         min(nearest, a.mix(b, (a.dot(a - b) / (a - b).length_squared()).clamp(0.0, 1.0)).length())
     }

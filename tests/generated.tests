@@ -2,7 +2,7 @@
 
 import random { Rng }
 import sdfmesh { Region, Shape, Vec, vec }
-import ./drawings { any_outline }
+import ./drawings { any_outline, any_section }
 import ./recipes { Recipe }
 
 // A shape that's mostly within 2 of the origin. Half of them use only multiples of a quarter and
@@ -68,11 +68,12 @@ fn Maker.recipe(edit self, depth: Int) -> Recipe {
 }
 
 fn Maker.solid(edit self) -> Recipe {
-  solid: Recipe = match @rng.below(5) {
+  solid: Recipe = match @rng.below(6) {
     0 => :sphere(@number(0.3, 1.2))
     1 => :box(@vector(0.3, 2.0))
     2 => :cylinder(@number(0.3, 1.0), @number(0.3, 2.0))
     3 => :extrude(any_outline(edit @rng, @is_aligned), @number(0.3, 2.0))
+    4 => :revolve(any_section(edit @rng, @is_aligned))
     else => :torus(@number(0.5, 1.0), @number(0.2, 0.5))
   }
 

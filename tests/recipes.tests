@@ -2,7 +2,7 @@
 // place as a shape is built. This keeps the calls that were made, and moves the point back instead.
 
 import sdfmesh { Outline, Shape, Vec, vec }
-import ./drawings { distance_to_outline, radius_of }
+import ./drawings { distance_to_outline, distance_to_revolution, radius_of }
 
 pub type Recipe =
   | sphere(F64)
@@ -10,6 +10,7 @@ pub type Recipe =
   | cylinder(F64, F64)
   | torus(F64, F64)
   | extrude(Outline, F64)
+  | revolve(Outline)
   | union(Recipe, Recipe, F64)
   | intersection(Recipe, Recipe, F64)
   | difference(Recipe, Recipe, F64)
@@ -29,6 +30,7 @@ pub fn Recipe.build(self) -> Shape {
     :cylinder(radius, height) => sdfmesh.cylinder(radius, height)
     :torus(ring, tube) => sdfmesh.torus(ring, tube)
     :extrude(loops, height) => sdfmesh.extrude(loops, height)
+    :revolve(loops) => sdfmesh.revolve(loops)
     :union(a, b, blend) => a.build().union(b.build(), blend)
     :intersection(a, b, blend) => a.build().intersection(b.build(), blend)
     :difference(a, b, blend) => a.build().difference(b.build(), blend)
@@ -53,6 +55,7 @@ pub fn Recipe.distance(self, p: Vec) -> F64 {
     :extrude(loops, height) => behind_faces(
       vec(distance_to_outline(loops, p.xy()), p.z.abs() - height / 2.0, -F64.infinity())
     )
+    :revolve(loops) => distance_to_revolution(loops, p)
     :union(a, b, blend) => rounded_min(a.distance(p), b.distance(p), blend)
     :intersection(a, b, blend) => -rounded_min(-a.distance(p), -b.distance(p), blend)
     :difference(a, b, blend) => -rounded_min(-a.distance(p), b.distance(p), blend)
@@ -72,7 +75,7 @@ pub fn Recipe.distance(self, p: Vec) -> F64 {
 // as near, it returns theirs too, since the model doesn't round as the package does.
 pub fn Recipe.materials(self, p: Vec, slack: F64) -> List<Int> {
   match self {
-    :sphere(_) | :box(_) | :cylinder(_, _) | :torus(_, _) | :extrude(_, _) => [0]
+    :sphere(_) | :box(_) | :cylinder(_, _) | :torus(_, _) | :extrude(_, _) | :revolve(_) => [0]
     :union(a, b, _) => nearest([a.seen(p, 1.0, slack), b.seen(p, 1.0, slack)], slack)
     :intersection(a, b, _) => nearest([a.seen(p, -1.0, slack), b.seen(p, -1.0, slack)], slack)
     :difference(a, b, _) => nearest([a.seen(p, -1.0, slack), b.seen(p, 1.0, slack)], slack)
@@ -108,6 +111,7 @@ pub fn Recipe.radius(self) -> F64 {
     :cylinder(radius, height) => radius.hypot(height / 2.0)
     :torus(ring, tube) => ring + tube
     :extrude(loops, height) => radius_of(loops).hypot(height / 2.0)
+    :revolve(loops) => radius_of(loops)
     :union(a, b, blend) => max(a.radius(), b.radius()) + blend
     :intersection(a, b, _) => min(a.radius(), b.radius())
     :difference(inner, _, _) | :shell(inner, _) | :with_material(inner, _) => inner.radius()

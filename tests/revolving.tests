@@ -1,0 +1,89 @@
+import random
+import sdfmesh {
+  BadOutline, CutOff, OutOfRange, Place, Region, Shape, box, cylinder, extrude, mesh, revolve, vec,
+}
+import ./drawings { any_section, distance_to_revolution, drawn, rectangle }
+import ./generated { any_point, cube }
+import ./measuring { has_vertex_at, is_closed, middle, volume }
+
+fn cone() -> Shape { revolve([drawn([(0.0, 0.0), (3.0, 0.0), (0.0, 4.0)])]) }
+
+test "a cone's distance is to its base or its slope, and not to its axis" {
+  expect cone().distance(vec(0.0, 0.0, 1.0)) == -1.0
+  expect cone().distance(vec(0.0, 0.0, 2.0)).is_near(-1.2, 1e-12)
+  expect cone().distance(vec(0.0, 0.0, 5.0)).is_near(1.0, 1e-12)
+  expect cone().distance(vec(3.0, 4.0, 0.0)).is_near(2.0, 1e-12)
+  expect cone().shell(0.5).distance(vec(0.0, 0.0, 2.0)).is_near(0.7, 1e-12)
+  expect cone().scaled(10.0).distance(vec(0.0, 0.0, 20.0)).is_near(-12.0, 1e-12)
+}
+
+test "a cone's mesh is closed, and has its volume and its tip" {
+  part = mesh(cone(), Region { low: vec(-4.0, -4.0, -1.0), high: vec(4.0, 4.0, 5.0) }, 0.1)
+  expect is_closed(part) and volume(part).is_near(37.70, 0.377)
+  expect has_vertex_at(part, vec(0.0, 0.0, 4.0), 0.01)
+}
+
+test "a revolved rectangle is a cylinder, however many sides lie along the axis" (seed: u32) {
+  var rng = random.new(seed)
+  can = revolve([rectangle(0.0, -1.0, 2.0, 1.0) + drawn([(0.0, 0.5), (-0.0, 0.0)])[..rng.below(3)]])
+  expect can.distance(vec(0.0, 0.0, 0.0)) == -1.0
+  for _ in 0..50 {
+    point = any_point(edit rng, 3.0)
+    expect can.distance(point).is_near(cylinder(2.0, 2.0).distance(point), 1e-12)
+  }
+}
+
+test "its shell has no tube along the axis, and it may touch its region" {
+  can = revolve([rectangle(0.0, -1.0, 2.0, 1.0)])
+  expect mesh(can.shell(0.5), cube(3.0), 0.25).quads.size == 1292
+  expect mesh(cylinder(2.0, 2.0).shell(0.5), cube(3.0), 0.25).quads.size == 1292
+  expect is_closed(mesh(can, Region { low: vec(-2.0, -2.0, -1.0), high: vec(2.0, 2.0, 1.0) }, 0.25))
+}
+
+test "a point on the axis has its true distance" (seed: u32, is_aligned: Bool) {
+  var rng = random.new(seed)
+  section = any_section(edit rng, is_aligned)
+  part = revolve(section)
+  for step in -12..=12 {
+    point = vec(0.0, 0.0, F64(step) / 8.0)
+    expect part.distance(point).is_near(distance_to_revolution(section, point), 1e-12)
+  }
+}
+
+test "a ring that goes around the region is cut off at four sides" {
+  expect mesh(revolve([rectangle(5.0, 0.0, 6.0, 1.0)]), cube(2.0), 0.25) fails CutOff {
+    sides: [:low_x, :high_x, :low_y, :high_y],
+  }
+}
+
+test "a countersunk hole has the cutter's material" {
+  set_time_limit(120s)
+  cutter = revolve([drawn([(0.0, -2.0), (1.0, -2.0), (1.0, 0.0), (3.0, 2.0), (0.0, 2.0)])])
+  plate = box(vec(10.0, 10.0, 2.0)).with_material(1).difference(cutter.with_material(2))
+  part = mesh(plate, Region { low: vec(-6.0, -6.0, -2.0), high: vec(6.0, 6.0, 2.0) }, 0.1)
+  expect is_closed(part) and volume(part).is_near(189.53, 0.1)
+  for quad in part.quads {
+    center = middle(part, quad)
+    if cutter.distance(center) > 0.1 { expect quad.material == 1 }
+    if center.xy().length() < 3.0 and center.z.abs() < 0.9 { expect quad.material == 2 }
+  }
+}
+
+test "an outline that crosses the axis can be extruded, but not revolved" {
+  wedge = drawn([(-1.0, 0.0), (1.0, 0.0), (0.0, 1.0)])
+  expect extrude([wedge], 1.0).distance(vec(0.0, 0.25, 0.0)) == -0.25
+  expect revolve([wedge]) fails BadOutline.negative_radius(Place { loop_index: 0, index: 0 })
+}
+
+test "sides may not overlap or touch, even on the axis" {
+  notched = drawn([(0.0, 0.0), (2.0, 0.0), (0.0, 1.0), (2.0, 2.0), (0.0, 2.0)])
+  expect revolve([notched]) fails BadOutline.sides_meet(_, _)
+  expect revolve([
+    rectangle(0.0, 0.0, 3.0, 3.0),
+    rectangle(0.0, 1.0, 1.0, 2.0),
+  ]) fails BadOutline.sides_meet(_, _)
+}
+
+test "a coordinate can't be scaled out of range" {
+  expect cone().scaled(1e15).scaled(1e15) fails OutOfRange { .. }
+}
