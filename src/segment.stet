@@ -51,7 +51,11 @@ internal fn Segment.normal_toward(self, point: Vec2) -> Vec2 {
 }
 
 // Returns how far a rectangle's points are from the side's line, counting up toward low x.
-fn Segment.across(self, rect: Rect) -> Span { span_along(@normal(), @start, rect) }
+fn Segment.across(self, rect: Rect) -> Span {
+  // Measuring from the far end of a vast side would lose all precision at the near one.
+  is_start_nearer = @start.length_squared() <= @end.length_squared()
+  span_along(@normal(), if is_start_nearer { @start } else { @end }, rect)
+}
 
 // Returns the normal that points toward low x. A level side's may point up or down.
 fn Segment.normal(self) -> Vec2 {

@@ -78,3 +78,10 @@ test "scaling takes the outline and the height along" {
   expect part.distance(vec(3.0 * 0.1, 0.1, 0.0)) == 0.0
   expect part.distance(vec(0.5, -0.2, 0.3)).is_near(0.3, 1e-15)
 }
+
+test "a vast wedge is sharp at the origin, whichever way around it's drawn" {
+  size = each(1e9, 1e29)
+  wedge = drawn([(0.0, 0.0), (3.0, 4.0), (-3.0, 4.0)]).map(point => point * size)
+  part = extrude([each(wedge, wedge.reversed())], 100.0)
+  expect part.distance(vec(each(1.0, -1.0), 2.0, 0.0)).is_near(-0.4, 1e-12)
+}
