@@ -1,16 +1,25 @@
 // Keeps an outline's sides in a tree of boxes, so that a search only looks at those nearby.
 
-import ./flat { Rect, Vec2 }
-import ./segment { Corner, Segment, passes_level }
+part chain_proofs
+
+import ./flat { Rect, Vec2, gaps_keep_order }
+import ./segment {
+  Corner, Segment, is_swept, passes_level, segment_gap_keeps_order, segment_is_in_box,
+  segment_keeps_crossings,
+}
 
 // Some sides that lead from `start` to `end`, or else some whole loops, for which those are the
 // same point. They're all in `box`.
 internal type Chain { start: Vec2, end: Vec2, internal readonly box: Rect, parts: Parts }
+  claim @box.is_in_range() and @box.has(@start) and @box.has(@end)
+  claim are_parts_of(@parts, @start, @end, @box)
 
 // Each level halves a loop or a list of loops, so a tree is under 100 levels deep.
 type Parts = one(Segment) | two(Chain, Chain)
 
 internal fn Chain.new(loops: [List<Corner>], is_revolved: Bool) -> Chain {
+  claim result.is_closed()
+
   gathered(loops.map(corners => along(corners, 0, corners.size, is_revolved)))
 }
 
@@ -18,6 +27,9 @@ internal fn Chain.new(loops: [List<Corner>], is_revolved: Bool) -> Chain {
 fn along(corners: [Corner], from: Int, to: Int, is_revolved: Bool) -> Chain {
   require 0 <= from < to <= corners.size
   decreases to - from
+
+  claim identical(result.start, corners[from].point)
+  claim identical(result.end, corners[if to == corners.size { 0 } else { to }].point)
 
   if to - from == 1 {
     segment = Segment(corners[from], corners[if to == corners.size { 0 } else { to }], is_revolved)
@@ -38,7 +50,10 @@ fn along(corners: [Corner], from: Int, to: Int, is_revolved: Bool) -> Chain {
 // Loops come in any order, so this sorts them to put near ones together.
 fn gathered(take loops: List<Chain>) -> Chain {
   require not loops.is_empty()
+  proved require every chain in loops { chain.is_closed() }
   decreases loops.size
+
+  claim result.is_closed()
 
   if loops.size == 1 { return loops.remove(0) }
 
@@ -53,11 +68,16 @@ fn gathered(take loops: List<Chain>) -> Chain {
 }
 
 fn paired(start: Vec2, end: Vec2, take first: Chain, take second: Chain) -> Chain {
+  proved require are_joined(first, second, start, end)
+
   Chain { start, end, box: first.box.hull(second.box), parts: :two(first, second) }
 }
 
 // Whether an odd number of the sides cross the ray from a point toward high x.
 internal fn Chain.crosses_ray(self, from: Vec2) -> Bool {
+  claim if Rect.at(from).is_in_range() { result == @is_crossed_oddly(from) }
+
+  proof if Rect.at(from).is_in_range() { box_decides_crossings(self, from) }
   if from.y < @box.low.y or from.y >= @box.high.y or from.x >= @box.high.x { return false }
 
   // All that's ahead of the point crosses the ray's line just as the ray does.
@@ -70,6 +90,8 @@ internal fn Chain.crosses_ray(self, from: Vec2) -> Bool {
 }
 
 internal fn Chain.stays_out_of(self, rect: Rect, middle: Vec2) -> Bool {
+  claim result == @all_stay_out_of(rect, middle)
+
   if not @box.meets(rect) { return true }
 
   match @parts {
@@ -82,11 +104,16 @@ internal data Nearest { gap: F64, segment: read Segment }
 
 // Returns the side that has the least gap to a rectangle.
 internal fn Chain.nearest(self, rect: Rect) -> Nearest {
+  claim @has(result.segment) and identical(result.gap, result.segment.gap(rect))
+  claim if rect.is_in_range() { @has_none_nearer(rect, result.gap) }
+
   segment = @first_segment()
   @nearer(rect, @box.gap(rect), Nearest { gap: segment.gap(rect), segment })
 }
 
 fn Chain.first_segment(self) -> read Segment {
+  claim @has(result)
+
   match @parts {
     :one(segment) => segment
     :two(first, _) => first.first_segment()
@@ -95,6 +122,19 @@ fn Chain.first_segment(self) -> read Segment {
 
 // Returns the nearest side, or `best` if none is nearer than that. `box_gap` is the gap to the box.
 fn Chain.nearer(self, rect: Rect, box_gap: F64, best: Nearest) -> Nearest {
+  proved require identical(box_gap, @box.gap(rect)), identical(best.gap, best.segment.gap(rect))
+
+  claim @has(result.segment) or identical(result.segment, best.segment)
+  claim identical(result.gap, result.segment.gap(rect))
+  claim if rect.is_in_range() {
+    result.gap <= best.gap and @has_none_nearer(rect, result.gap)
+  }
+
+  proof if rect.is_in_range() {
+    segment_gap_keeps_order(best.segment, rect, rect)
+    box_is_nearer(self, rect)
+  }
+
   if box_gap >= best.gap { return best }
 
   match @parts {

@@ -1,12 +1,13 @@
 // The flat shape that an outline marks out, with its distance.
 
-import ./chain { Chain }
+import ./chain { Chain, rect_has_one_sign }
 import ./flat { Rect, Vec2, direction_of }
 import ./geometry { Span, check_range, max_length }
 import ./outline { Outline }
-import ./segment { Corner }
+import ./segment { Corner, segment_gap_keeps_order }
 
 pub type Profile { loops: List<List<Corner>>, is_revolved: Bool, sides: Chain }
+  claim @sides.is_closed()
 
 pub fn Profile.new(drawing: Outline, is_revolved: Bool = false) -> Profile {
   loops = outline.loops_of(drawing, is_revolved)
@@ -29,6 +30,8 @@ internal fn Profile.extent(self) -> Vec2 { @sides.box.low.abs().max(@sides.box.h
 
 // Returns the distance from a point to the nearest side, which is negative inside.
 internal fn Profile.distance(self, point: Vec2) -> F64 {
+  if point.x.is_nan() or point.y.is_nan() { return F64.nan() }
+
   gap = @sides.nearest(Rect.at(point)).gap
   if @sides.crosses_ray(point) { -gap } else { gap }
 }
@@ -64,14 +67,49 @@ fn Profile.outward(self, point: Vec2, away: Vec2) -> Vec2 {
 // Returns limits on `distance` anywhere in a rectangle, which hold exactly. For a single point,
 // they're both its distance.
 internal fn Profile.span(self, rect: Rect) -> Span {
+  // No block of a grid is empty or out of range, but these limits hold for such rectangles too.
+  middle = rect.middle()
+  if not rect.has(middle) or not rect.is_in_range() {
+    return Span { low: -F64.infinity(), high: F64.infinity() }
+  }
+
   nearest = @sides.nearest(rect)
   (near, far) = (nearest.gap, nearest.segment.gap(rect.swapped()))
-  middle = rect.middle()
   if not @sides.stays_out_of(rect, middle) { return Span { low: -far, high: far } }
 
   if @sides.crosses_ray(middle) {
     Span { low: -far, high: -near }
   } else {
     Span { low: near, high: far }
+  }
+}
+
+internal proof fn profile_has_distance(profile: Profile, point: Vec2) {
+  require Rect.at(point).is_in_range()
+
+  claim not profile.distance(point).is_nan()
+
+  at = Rect.at(point)
+  segment_gap_keeps_order(profile.sides.nearest(at).segment, at, at)
+}
+
+internal proof fn profile_keeps_to_span(profile: Profile, rect: Rect, point: Vec2) {
+  require Span { low: rect.low.x, high: rect.high.x }.admits(point.x)
+  require Span { low: rect.low.y, high: rect.high.y }.admits(point.y)
+
+  claim profile.span(rect).admits(profile.distance(point))
+
+  if not (rect.is_in_range() and rect.has(rect.middle()) and rect.has(point)) { return }
+
+  at = Rect.at(point)
+  (own, common) = (profile.sides.nearest(at), profile.sides.nearest(rect))
+  segment_gap_keeps_order(own.segment, rect, at)
+  segment_gap_keeps_order(common.segment, rect, at)
+  segment_gap_keeps_order(common.segment, at, rect.swapped())
+  prove 0.0 <= common.gap <= own.gap <= common.segment.gap(rect.swapped())
+
+  // A point that's on a side has a distance of 0, whichever sign it gets.
+  if own.gap > 0.0 and profile.sides.stays_out_of(rect, rect.middle()) {
+    rect_has_one_sign(profile.sides, rect, rect.middle(), point, own.gap)
   }
 }

@@ -1,8 +1,11 @@
 // One straight side of an outline.
 
+part segment_proofs
+
 import vectors { vec2 }
-import ./flat { Rect, Vec2, direction_of }
-import ./geometry { Span, length2 }
+import ./flat { Rect, Vec2, direction_of, gap_is_zero, gaps_keep_order, is_within }
+import ./geometry { Span, length2, max_length }
+import ./rounding { length2_is_number, length2_keeps_order, sums_keep_order }
 
 // Names a point of an outline, or the side that starts there. Both numbers count from 0, in the
 // lists as the caller gave them.
@@ -12,6 +15,7 @@ internal data Corner { point: Vec2, place: Place }
 
 // A side that `is_on_axis` of a revolution closes its loop, but isn't a surface.
 internal data Segment { start: Vec2, end: Vec2, direction: Vec2, place: Place, is_on_axis: Bool }
+  where is_within(start, max_length), is_within(end, max_length), is_within(direction, 2.0)
 
 internal fn Segment.new(from: Corner, to: Corner, is_revolved: Bool) -> Segment {
   (start, end) = (from.point, to.point)
@@ -30,11 +34,16 @@ internal fn Segment.gap(self, rect: Rect) -> F64 {
   if @start.x == @end.x or @start.y == @end.y { return to_box }
   if rect.has(@start) or rect.has(@end) { return 0.0 }
 
+  // A search skips a side whose box is too far away, so rounding mustn't bring the side any nearer.
+  offsets = @offsets(rect)
+  max(to_box, length2(offsets.x, offsets.y))
+}
+
+// Returns how far a rectangle is beyond the side's ends, and how far it is from the side's line.
+fn Segment.offsets(self, rect: Rect) -> Vec2 {
   before = -span_along(@direction, @start, rect).high
   past = span_along(@direction, @end, rect).low
-
-  // A search skips a side whose box is too far away, so rounding mustn't bring the side any nearer.
-  max(to_box, length2(max(max(before, past), 0.0), @across(rect).abs().low))
+  vec2(max(max(before, past), 0.0), @across(rect).abs().low)
 }
 
 // Returns the end that a point is beyond, if it isn't alongside.
@@ -101,9 +110,10 @@ internal fn passes_level(start: Vec2, end: Vec2, y: F64) -> Bool { (start.y <= y
 internal fn Segment.stays_out_of(self, rect: Rect, middle: Vec2) -> Bool {
   box = @box()
   if box.high.x <= rect.low.x or box.high.y <= rect.low.y { return true }
+  if rect.low == rect.high { return true }
+  if @is_on_axis { return false }
   if box.low.x >= rect.high.x and box.low.x > middle.x { return true }
   if box.low.y >= rect.high.y and box.low.y > middle.y { return true }
-  if rect.low == rect.high { return true }
 
   // Otherwise its line has to miss the rectangle. Apart from rounding, the other tests follow.
   if @across(rect).low > 0.0 {

@@ -9,7 +9,7 @@ import ./geometry {
   Points, Region, Span, Vec, check_length, check_point, is_in_range, is_length, is_within, length2,
   length3, max_length,
 }
-import ./profile { Profile }
+import ./profile { Profile, profile_has_distance, profile_keeps_to_span }
 import ./rounding {
   at_most, length2_is_number, length2_keeps_order, length3_is_number, length3_keeps_order,
   sums_keep_order,

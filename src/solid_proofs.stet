@@ -29,9 +29,15 @@ proof fn form_has_distance(form: Form, local: Vec) {
     :cylinder(radius, height) =>
       length2_is_number(max(length2(p.x, p.y) - radius, 0.0), max(p.z - height * 0.5, 0.0))
     :torus(ring, _) => length2_is_number((length2(p.x, p.y) - ring).abs(), p.z)
-    :extrusion(profile, height) =>
+    :extrusion(profile, height) => {
+      profile_has_distance(profile, local.xy())
       length2_is_number(max(profile.distance(local.xy()), 0.0), max(p.z - height * 0.5, 0.0))
-    :revolution(_) => {}
+    }
+    :revolution(profile) => {
+      length2_is_number(p.x, p.y)
+      length2_keeps_order(p.x, p.y, 1e52, 1e52)
+      profile_has_distance(profile, unrevolved(local))
+    }
   }
 }
 
@@ -98,20 +104,36 @@ proof fn form_keeps_to_span(form: Form, x: Span, y: Span, z: Span, local: Vec) {
   near = vec3(x.abs().low, y.abs().low, z.abs().low)
   far = vec3(x.abs().high, y.abs().high, z.abs().high)
   p = local.abs()
-  if form is :torus(ring, tube) {
-    torus_keeps_to_span(ring, tube, near, p, far)
-  } else if form is not :extrusion(_, _) | :revolution(_) {
-    // The other forms' distances only grow away from the center.
-    convex_form_keeps_order(form, near, p)
-    convex_form_keeps_order(form, p, far)
+  prove is_mirrored(near) and is_mirrored(p) and is_at_most(near, p) and is_at_most(p, far)
+  match form {
+    // These forms' distances only grow away from the center.
+    :sphere(_) | :box(_) | :cylinder(_, _) => {
+      convex_form_keeps_order(form, near, local)
+      convex_form_keeps_order(form, local, far)
+    }
+    :torus(ring, tube) => torus_keeps_to_span(ring, tube, near, local, far)
+    :extrusion(profile, height) => {
+      rect = Rect { low: vec2(x.low, y.low), high: vec2(x.high, y.high) }
+      profile_keeps_to_span(profile, rect, local.xy())
+      (span, wall) = (profile.span(rect), profile.distance(local.xy()))
+      prism_keeps_order(span.low, near.z, wall, p.z, height)
+      prism_keeps_order(wall, p.z, span.high, far.z, height)
+    }
+    :revolution(profile) => {
+      length2_keeps_order(near.x, near.y, p.x, p.y)
+      length2_keeps_order(p.x, p.y, far.x, far.y)
+      (low, high) = (vec2(length2(near.x, near.y), z.low), vec2(length2(far.x, far.y), z.high))
+      profile_keeps_to_span(profile, Rect { low, high }, unrevolved(local))
+    }
   }
 }
 
-proof fn torus_keeps_to_span(ring: F64, tube: F64, near: Vec, p: Vec, far: Vec) {
-  require is_mirrored(near), is_mirrored(p), is_at_most(near, p), is_at_most(p, far)
+proof fn torus_keeps_to_span(ring: F64, tube: F64, near: Vec, local: Vec, far: Vec) {
+  require is_mirrored(near), is_at_most(near, local.abs()), is_at_most(local.abs(), far)
 
-  claim torus_span(ring, tube, near, far).admits(Form.torus(ring, tube).distance(p))
+  claim torus_span(ring, tube, near, far).admits(Form.torus(ring, tube).distance(local))
 
+  p = local.abs()
   ring_keeps_order(near.x, near.y, p.x, p.y, ring)
   ring_keeps_order(p.x, p.y, far.x, far.y, ring)
   across = Span { low: length2(near.x, near.y) - ring, high: length2(far.x, far.y) - ring }
@@ -128,22 +150,36 @@ proof fn ring_keeps_order(x: F64, y: F64, big_x: F64, big_y: F64, radius: F64) {
   length2_keeps_order(x, y, big_x, big_y)
 }
 
-proof fn convex_form_keeps_order(form: Form, p: Vec, q: Vec) {
-  require form is :sphere(_) | :box(_) | :cylinder(_, _), is_mirrored(p), is_at_most(p, q)
+proof fn convex_form_keeps_order(form: Form, near: Vec, far: Vec) {
+  require form is :sphere(_) | :box(_) | :cylinder(_, _), is_at_most(near.abs(), far.abs())
 
-  claim at_most(form.distance(p), form.distance(q))
+  claim at_most(form.distance(near), form.distance(far))
 
-  if form is :sphere(_) { length3_keeps_order(p.x, p.y, p.z, q.x, q.y, q.z) }
+  (p, q) = (near.abs(), far.abs())
+  if form is :sphere(radius) {
+    length3_keeps_order(p.x, p.y, p.z, q.x, q.y, q.z)
+    differences_keep_order(length3(p.x, p.y, p.z), length3(q.x, q.y, q.z), radius)
+  }
+
   if form is :box(size) { corner3_keeps_order(p - size * 0.5, q - size * 0.5) }
   if form is :cylinder(radius, height) {
     ring_keeps_order(p.x, p.y, q.x, q.y, radius)
-    corner2_keeps_order(
-      length2(p.x, p.y) - radius,
-      p.z - height * 0.5,
-      length2(q.x, q.y) - radius,
-      q.z - height * 0.5,
-    )
+    prism_keeps_order(length2(p.x, p.y) - radius, p.z, length2(q.x, q.y) - radius, q.z, height)
   }
+}
+
+proof fn differences_keep_order(a: F64, big_a: F64, b: F64) {
+  require at_most(a, big_a)
+
+  claim at_most(a - b, big_a - b)
+}
+
+proof fn prism_keeps_order(wall: F64, z: F64, big_wall: F64, big_z: F64, height: F64) {
+  require at_most(wall, big_wall), at_most(z, big_z)
+
+  claim at_most(corner2(wall, z - height * 0.5), corner2(big_wall, big_z - height * 0.5))
+
+  corner2_keeps_order(wall, z - height * 0.5, big_wall, big_z - height * 0.5)
 }
 
 proof fn corner2_keeps_order(a: F64, b: F64, big_a: F64, big_b: F64) {
