@@ -102,10 +102,7 @@ proof fn chain_keeps_crossings(chain: Chain, rect: Rect, middle: Vec2, point: Ve
   }
 
   match chain.parts {
-    :one(segment) => {
-      prove chain.has(segment)
-      segment_keeps_crossings(segment, rect, middle, point)
-    }
+    :one(segment) => segment_keeps_crossings(segment, rect, middle, point)
     :two(first, second) => {
       chain_keeps_crossings(first, rect, middle, point, gap)
       chain_keeps_crossings(second, rect, middle, point, gap)

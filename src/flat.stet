@@ -71,7 +71,6 @@ internal proof fn gaps_keep_order(big_box: Rect, box: Rect, big: Rect, rect: Rec
   differences_keep_order(big_box.low, big.high, box.low, rect.high)
   differences_keep_order(big.low, big_box.high, rect.low, box.high)
   (near, far) = (big_box.gaps(big), box.gaps(rect))
-  prove 0.0 <= near.x <= far.x and 0.0 <= near.y <= far.y
   length2_is_number(near.x, near.y)
   length2_is_number(far.x, far.y)
   length2_keeps_order(near.x, near.y, far.x, far.y)
@@ -82,8 +81,6 @@ proof fn differences_keep_order(a: Vec2, big_b: Vec2, big_a: Vec2, b: Vec2) {
   require a.x <= big_a.x, a.y <= big_a.y, b.x <= big_b.x, b.y <= big_b.y
 
   claim a.x - big_b.x <= big_a.x - b.x and a.y - big_b.y <= big_a.y - b.y
-
-  prove a.x - big_b.x <= a.x - b.x and a.y - big_b.y <= a.y - b.y
 }
 
 internal proof fn gap_is_zero(box: Rect, rect: Rect, point: Vec2) {
