@@ -144,3 +144,30 @@ test "an outline is refused just if it's at fault, and the fault that's named is
     }
   }
 }
+
+test "one fault is found among thousands of sides, wherever it is" (seed: u32) {
+  set_time_limit(120s)
+  var rng = random.new(seed)
+  var squares = List.filled_by(250, i => {
+    (x, y) = (i % 25 * 3, i / 25 * 3)
+    square: List<Dot> = [(x, y), (x + 1, y), (x + 1, y + 1), (x, y + 1)]
+    square
+  })
+
+  rng.shuffle(edit squares)
+  var comb: List<Dot> = [(999, -9), (0, -9)]
+  for x in 0..1000 { comb.push((x, -2 - x % 2)) }
+  expect refusal(drawn(squares + [comb])) is none
+
+  // A new loop touches a corner of one square, or one tooth is pulled down to the comb's back.
+  (which, tooth) = (rng.below(250), rng.between(3, 1000))
+  (x, y) = squares[which][2]
+  wedge: List<Dot> = [(x + 1, y + 1), (x, y), (x + 1, y)]
+  expect refusal(drawn(squares + [comb, wedge])) is some(:sides_meet(a, b))
+    and (a.loop_index, b.loop_index) == (which, 251)
+
+  comb[tooth].1 = -9
+  expect refusal(drawn(squares + [comb])) is some(:sides_meet(back, pulled))
+    and back == side(250, 0)
+    and tooth - 1 <= pulled.index <= tooth
+}

@@ -87,3 +87,8 @@ test "sides may not overlap or touch, even on the axis" {
 test "a coordinate can't be scaled out of range" {
   expect cone().scaled(1e15).scaled(1e15) fails OutOfRange { .. }
 }
+
+test "a point with a NaN in it has no distance" {
+  point = each(vec(F64.nan(), 0.0, 0.0), vec(0.0, 0.0, F64.nan()))
+  expect each(cone(), extrude([rectangle(0.0, 0.0, 1.0, 1.0)], 1.0)).distance(point).is_nan()
+}
