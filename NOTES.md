@@ -55,3 +55,4 @@ None.
   revolved outline can't have a negative first coordinate.
 - A revolved side that lies along the axis isn't a surface, even in a shell.
 - A point on a side that's parallel to one of the outline's axes has a distance of exactly 0.
+- An outline has no least size, but a distance to one that's under about 1e-160 rounds to 0.
