@@ -33,7 +33,7 @@ internal fn Profile.distance(self, point: Vec2) -> F64 {
   if point.x.is_nan() or point.y.is_nan() { return F64.nan() }
 
   gap = @sides.nearest(Rect.at(point)).gap
-  if @sides.crosses_ray(point) { -gap } else { gap }
+  if gap > 0.0 and @sides.crosses_ray(point) { -gap } else { gap }
 }
 
 // Returns the direction in which the distance grows from `lower` to `higher`, which may be the same
@@ -108,7 +108,7 @@ internal proof fn profile_keeps_to_span(profile: Profile, rect: Rect, point: Vec
   segment_gap_keeps_order(common.segment, at, rect.swapped())
   prove 0.0 <= common.gap <= own.gap <= common.segment.gap(rect.swapped())
 
-  // A point that's on a side has a distance of 0, whichever sign it gets.
+  // A point that's on a side has a distance of 0, whatever its ray crosses.
   if own.gap > 0.0 and profile.sides.stays_out_of(rect, rect.middle()) {
     rect_has_one_sign(profile.sides, rect, rect.middle(), point, own.gap)
   }

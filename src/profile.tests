@@ -54,7 +54,7 @@ test "a point on an upright side has a distance of exactly 0" (seed: u32) {
     vec2(within.x, a.y),
     vec2(within.x, b.y),
   ] {
-    expect profile.distance(point) == 0.0
+    expect "{profile.distance(point)}" == "0"
   }
 }
 
