@@ -16,6 +16,9 @@ None.
 9. The distance to an extruded or revolved outline is the true distance to that solid's surface,
    negative just where I'm inside it.
 10. An outline that crosses or touches itself is refused, and never meshed as a guess.
+11. A revolved solid is just the one that I'd get by writing 0 for each first coordinate that's
+    within the tolerance.
+12. If no point has to move, the tolerance changes neither the distances nor the mesh.
 
 ## Other rules that a user would notice
 - A point whose distance is exactly 0 is outside.
@@ -52,7 +55,12 @@ None.
   two sides cross, overlap or touch, apart from neighbors at their shared corner. A gap or a
   crossing under 1e-12 of the largest coordinate may get either answer.
 - An outline's coordinates and an extrusion's height have the usual limits, also after scaling. A
-  revolved outline can't have a negative first coordinate.
+  revolved outline can't have a point that's further over the axis than its tolerance.
+- A revolved outline's loops and sides are judged after its points are put on the axis. So the
+  tolerance, even the default one, can flatten a loop or make sides meet, which is refused. It can
+  also mend an overlap, as when two neighbors end up in the same place.
+- A bad tolerance is reported before any fault in the outline. A coordinate that's out of range is
+  refused, and doesn't count toward the default tolerance.
 - A revolved side that lies along the axis isn't a surface, even in a shell.
 - A point on a side that's parallel to one of the outline's axes has a distance of exactly 0.
 - An outline has no least size, but a distance to one that's under about 1e-160 rounds to 0.
