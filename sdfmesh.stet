@@ -61,8 +61,11 @@ pub fn extrude(drawing: Outline, height: F64) -> Shape fails OutOfRange | BadOut
 
 // Turns an outline all the way around the z axis. A point's first coordinate is its distance from
 // the axis, and its second is its z. A side that lies along the axis isn't a surface.
-pub fn revolve(drawing: Outline) -> Shape fails OutOfRange | BadOutline {
-  shape.of_form(:revolution(Frozen.of(Profile(drawing, is_revolved: true))))
+//
+// A point that's within `tolerance` of the axis, on either side, is first put on it.
+pub fn revolve(drawing: Outline, tolerance: F64 = 0.0) -> Shape fails OutOfRange | BadOutline {
+  snapped = outline.snapped_to_axis(drawing, tolerance)
+  shape.of_form(:revolution(Frozen.of(Profile(snapped, is_revolved: true))))
 }
 
 // Returns the closed mesh of a shape, or fails with CutOff if the shape doesn't fit in the region.

@@ -1,5 +1,6 @@
-// Checks an outline that a caller drew.
+// Checks an outline that a caller drew, and puts points on the axis if they're nearly there.
 
+import vectors { vec2 }
 import ./chain { Chain }
 import ./flat { Vec2 }
 import ./geometry { check_range, max_length }
@@ -25,6 +26,13 @@ pub BadOutline is Shown {
       :negative_radius(at) => "point {at.index} of loop {at.loop_index} can't be revolved, as its first coordinate is negative"
     }
   }
+}
+
+// Writes 0 for each first coordinate that's within the tolerance. Every point keeps its place in
+// the lists, so a failure still counts them as the caller did.
+pub fn snapped_to_axis(outline: Outline, tolerance: F64) -> Outline {
+  check_range("a tolerance", tolerance, 0.0, max_length)
+  outline.map(points => points.map(p => if p.x.abs() <= tolerance { vec2(0.0, p.y) } else { p }))
 }
 
 // Returns the corners of each of an outline's loops.
