@@ -62,9 +62,10 @@ pub fn extrude(drawing: Outline, height: F64) -> Shape fails OutOfRange | BadOut
 // Turns an outline all the way around the z axis. A point's first coordinate is its distance from
 // the axis, and its second is its z. A side that lies along the axis isn't a surface.
 //
-// A point that's within `tolerance` of the axis, on either side, is first put on it.
-pub fn revolve(drawing: Outline, tolerance: F64 = 0.0) -> Shape fails OutOfRange | BadOutline {
-  snapped = outline.snapped_to_axis(drawing, tolerance)
+// A point that's within `tolerance` of the axis, on either side, is first put on it. With none
+// given, it's 1e-12 of the outline's largest coordinate, ignoring signs.
+pub fn revolve(drawing: Outline, tolerance: F64? = none) -> Shape fails OutOfRange | BadOutline {
+  snapped = outline.snapped_to_axis(drawing, tolerance else outline.default_tolerance(drawing))
   shape.of_form(:revolution(Frozen.of(Profile(snapped, is_revolved: true))))
 }
 

@@ -35,6 +35,22 @@ pub fn snapped_to_axis(outline: Outline, tolerance: F64) -> Outline {
   outline.map(points => points.map(p => if p.x.abs() <= tolerance { vec2(0.0, p.y) } else { p }))
 }
 
+// Returns 1e-12 of the largest coordinate. One that's out of range is left for `corners_of` to
+// refuse. If it counted here, the tolerance or a loop that it flattened would get the blame.
+pub fn default_tolerance(outline: Outline) -> F64 {
+  var largest = 0.0
+  for points in outline {
+    for point in points {
+      for size in [point.x.abs(), point.y.abs()] {
+        if largest < size <= max_length { largest = size }
+      }
+    }
+  }
+
+  // 1e12 is exact and 1e-12 isn't, so dividing only rounds once.
+  largest / 1e12
+}
+
 // Returns the corners of each of an outline's loops.
 internal fn loops_of(outline: Outline, is_revolved: Bool) -> List<List<Corner>> {
   if outline.is_empty() { fail BadOutline.no_loops }

@@ -1,5 +1,8 @@
-import sdfmesh { BadOutline, OutOfRange, Outline, Place, revolve, vec }
+import math { pi }
+import sdfmesh { BadOutline, OutOfRange, Outline, Place, extrude, mesh, revolve, vec, vec2 }
 import ./drawings { drawn, rectangle }
+import ./generated { cube }
+import ./measuring { volume }
 
 const origin = vec(0.0, 0.0, 0.0)
 
@@ -16,10 +19,10 @@ test "points on either side are put on the axis, and neighbors that meet there c
 }
 
 test "a point that's further over the axis is refused, and counted as it was given" {
-  expect revolve(traced_cone(), tolerance: 0.002) fails BadOutline.negative_radius(Place {
-    loop_index: 0,
-    index: 2,
-  })
+  expect revolve(
+    traced_cone(),
+    tolerance: each(some(0.002), none),
+  ) fails BadOutline.negative_radius(Place { loop_index: 0, index: 2 })
 
   leaning = drawn([(0.002, 0.0), (0.005, 0.0), (3.0, 0.0), (-0.5, 4.0)])
   expect revolve([leaning], tolerance: 0.01) fails BadOutline.negative_radius(Place {
@@ -74,4 +77,50 @@ test "a loop that ends up all on the axis is refused" {
 test "a tolerance has to be from 0 to 1e30" {
   tolerance = each(-0.01, F64.nan(), 1e31, F64.infinity())
   expect revolve(each(tube(0.25), []), tolerance) fails OutOfRange { name: "a tolerance", .. }
+}
+
+fn half_circle(miss: F64) -> Outline {
+  angles = List.filled_by(49, i => pi * F64(i) / 48.0)
+  var points = angles.map(angle => vec2(10.0 * angle.sin(), -10.0 * angle.cos()))
+  points[0] = vec2(miss, -10.0)
+  points[48] = vec2(miss, 10.0)
+  [points]
+}
+
+test "a half circle that misses the axis by a rounding error is a whole ball" {
+  set_time_limit(120s)
+  ball = revolve(half_circle(each(6e-16, -2e-15)))
+  expect ball.distance(origin).is_near(-10.0 * 1.875.to_radians().cos(), 1e-14)
+
+  hollow = mesh(ball.shell(2.0), cube(12.0), 0.5)
+  exact = mesh(revolve(half_circle(0.0), tolerance: 0.0).shell(2.0), cube(12.0), 0.5)
+  expect hollow.vertices == exact.vertices and hollow.quads == exact.quads
+  expect volume(hollow).is_near(2043.0, 20.43)
+}
+
+test "with no tolerance given, a pinhole is closed and a fine bore is kept" {
+  expect revolve(tube(1e-13)).distance(origin) == -1.0
+  expect revolve(tube(1e-9)).distance(origin) == 1e-9
+}
+
+test "extruding moves nothing" { expect extrude(tube(1e-13), 2.0).distance(origin) == 1e-13 }
+
+test "the default is 1e-12 of the largest coordinate, of either sign and in any loop" {
+  far = each(
+    rectangle(9.0, 0.0, 10.0, 1.0),
+    rectangle(8.0, 9.0, 9.0, 10.0),
+    rectangle(8.0, -10.0, 9.0, -9.0),
+  )
+
+  scale = each(2.0.powi(-200), 1.0, 2.0.powi(90))
+  (bore, is_closed) = each((1e-11, true), (-1e-11, true), (1e-11.nextafter(1.0), false))
+  loops = each(tube(bore) + [far], [far] + tube(bore))
+  part = revolve(loops.map(points => points.map(point => point * scale)))
+  expect part.distance(origin) == if is_closed { -scale } else { bore * scale }
+}
+
+test "a bad coordinate gets the blame, and not the default tolerance or another loop" {
+  bad = each(1.1e30, -1e300, F64.nan(), F64.infinity())
+  wedge = drawn([(5.0, 0.0), (6.0, 0.0), each((bad, 1.0), (0.0, bad))])
+  expect revolve(tube(0.25) + [wedge]) fails OutOfRange { name: "a coordinate in loop 1", .. }
 }
