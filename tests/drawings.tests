@@ -81,9 +81,20 @@ fn any_terraces(edit rng: Rng) -> List<Loop> {
   if rng.chance(0.5) { [outer] } else { [outer, rectangle(-1.0, -0.5, -0.5, 0.25)] }
 }
 
+// Writes 0 for each first coordinate that's within the tolerance, as a user would by hand.
+pub fn mended(loops: [Loop], tolerance: F64?) -> List<Loop> {
+  limit = tolerance else (1e-12 * largest_coordinate(loops))
+  loops.map(points => points.map(p => vec2(if -limit <= p.x <= limit { 0.0 } else { p.x }, p.y)))
+}
+
+fn largest_coordinate(loops: [Loop]) -> F64 {
+  loops.flat_map(points => points.map(p => p.max_abs_component())).max() else panic("it has points")
+}
+
 // A point on the axis may be on a side, so it's nudged off it, too little to change its distance.
-pub fn distance_to_revolution(loops: [Loop], point: Vec3<F64>) -> F64 {
-  distance_to_outline(loops, vec2(max(point.xy().length(), 1e-15), point.z), is_revolved: true)
+pub fn distance_to_revolution(loops: [Loop], point: Vec3<F64>, tolerance: F64? = none) -> F64 {
+  flat = vec2(max(point.xy().length(), 1e-15), point.z)
+  distance_to_outline(mended(loops, tolerance), flat, is_revolved: true)
 }
 
 pub fn distance_to_outline(loops: [Loop], point: Vec2<F64>, is_revolved: Bool = false) -> F64 {

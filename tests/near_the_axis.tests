@@ -1,7 +1,8 @@
 import math { pi }
+import random { Rng }
 import sdfmesh { BadOutline, OutOfRange, Outline, Place, extrude, mesh, revolve, vec, vec2 }
-import ./drawings { drawn, rectangle }
-import ./generated { cube }
+import ./drawings { any_section, distance_to_revolution, drawn, mended, rectangle }
+import ./generated { any_point, cube }
 import ./measuring { volume }
 
 const origin = vec(0.0, 0.0, 0.0)
@@ -123,4 +124,41 @@ test "a bad coordinate gets the blame, and not the default tolerance or another 
   bad = each(1.1e30, -1e300, F64.nan(), F64.infinity())
   wedge = drawn([(5.0, 0.0), (6.0, 0.0), each((bad, 1.0), (0.0, bad))])
   expect revolve(tube(0.25) + [wedge]) fails OutOfRange { name: "a coordinate in loop 1", .. }
+}
+
+// An outline whose points on the axis have each missed it, and a tolerance. That may be too small
+// for the misses, or so large that it takes in other points too.
+fn any_tracing(edit rng: Rng) -> (Outline, F64?) {
+  tolerances: List<F64?> = [none, 0.0, 1e-6, 0.01, 0.125, 0.25, 0.5]
+  tolerance = tolerances[rng.below(tolerances.size)]
+  reach = (tolerance else 1e-12) * if rng.chance(0.7) { 1.0 } else { 2.0 }
+  traced = any_section(edit rng, rng.chance(0.5)).map(points => points.map(point => {
+    if point.x == 0.0 { vec2(reach * (rng.float() * 2.0 - 1.0), point.y) } else { point }
+  }))
+
+  (traced, tolerance)
+}
+
+test "an outline gives the solid or the refusal that it would if it were mended by hand" (
+  seed: u32,
+) {
+  set_time_limit(120s)
+  var rng = random.new(seed)
+  (traced, tolerance) = any_tracing(edit rng)
+  by_hand = revolve(mended(traced, tolerance), tolerance: 0.0) catch BadOutline(expected) {
+    expect revolve(traced, tolerance) fails BadOutline(fault) and fault == expected
+    return
+  }
+
+  part = revolve(traced, tolerance)
+  for _ in 0..20 {
+    anywhere = any_point(edit rng, 1.5)
+    for point in [anywhere, vec(0.0, 0.0, anywhere.z)] {
+      expect part.distance(point) == by_hand.distance(point)
+      expect part.distance(point).is_near(distance_to_revolution(traced, point, tolerance), 1e-14)
+    }
+  }
+
+  (ours, theirs) = (mesh(part, cube(2.0), 0.25), mesh(by_hand, cube(2.0), 0.25))
+  expect ours.vertices == theirs.vertices and ours.quads == theirs.quads
 }
