@@ -65,8 +65,21 @@ pub fn extrude(drawing: Outline, height: F64) -> Shape fails OutOfRange | BadOut
 // A point that's within `tolerance` of the axis, on either side, is first put on it. With none
 // given, it's 1e-12 of the outline's largest coordinate, ignoring signs.
 pub fn revolve(drawing: Outline, tolerance: F64? = none) -> Shape fails OutOfRange | BadOutline {
+  // The solid is the one that an outline mended by hand gives, with no tolerance involved.
+  claim if succeeds {
+    every by_hand: Outline {
+      if outline.is_snapped(drawing, by_hand, tolerance else outline.default_tolerance(drawing)) {
+        identical(result, revolve_exactly(by_hand))
+      }
+    }
+  }
+
   snapped = outline.snapped_to_axis(drawing, tolerance else outline.default_tolerance(drawing))
-  shape.of_form(:revolution(Frozen.of(Profile(snapped, is_revolved: true))))
+  revolve_exactly(snapped)
+}
+
+fn revolve_exactly(drawing: Outline) -> Shape {
+  shape.of_form(:revolution(Frozen.of(Profile(drawing, is_revolved: true))))
 }
 
 // Returns the closed mesh of a shape, or fails with CutOff if the shape doesn't fit in the region.

@@ -31,13 +31,29 @@ pub BadOutline is Shown {
 // Writes 0 for each first coordinate that's within the tolerance. Every point keeps its place in
 // the lists, so a failure still counts them as the caller did.
 pub fn snapped_to_axis(outline: Outline, tolerance: F64) -> Outline {
+  claim succeeds == (0.0 <= tolerance <= 1e30)
+  claim if succeeds { is_snapped(outline, result, tolerance) }
+
   check_range("a tolerance", tolerance, 0.0, max_length)
   outline.map(points => points.map(p => if p.x.abs() <= tolerance { vec2(0.0, p.y) } else { p }))
+}
+
+// Whether the points that were within the tolerance are on the axis, and nothing else has changed.
+pub spec fn is_snapped(before: Outline, after: Outline, tolerance: F64) -> Bool {
+  after.size == before.size and every i, points in before {
+    after[i].size == points.size and every j, point in points {
+      identical(after[i][j].x, if -tolerance <= point.x <= tolerance { 0.0 } else { point.x })
+        and identical(after[i][j].y, point.y)
+    }
+  }
 }
 
 // Returns 1e-12 of the largest coordinate. One that's out of range is left for `corners_of` to
 // refuse. If it counted here, the tolerance or a loop that it flattened would get the blame.
 pub fn default_tolerance(outline: Outline) -> F64 {
+  // A caller who gave no tolerance is never told that it's bad.
+  claim 0.0 <= result <= 1e30
+
   var largest = 0.0
   for points in outline {
     for point in points {
