@@ -1,7 +1,10 @@
 # Notes
 
 ## Open questions about the spec
-None.
+- Should a revolved outline be allowed to double back along the axis? If the tolerance takes in a
+  tip and its neighbor at another z, as on a finely traced ball, two sides overlap there. One such
+  loop is (0, 0), (3, 0), (0.006, 3.99), (0.001, 4), with a tolerance of 0.01. It's refused for now,
+  as it is with the zeros written by hand (rules 10 and 11), though neither side is a surface.
 
 ## Rules that must always hold
 1. Each interior grid edge with one end inside the shape and one end outside gives exactly one

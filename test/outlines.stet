@@ -20,6 +20,11 @@ fn gear(count: Int, center: Vec2) -> Outline {
   [star(count, center, angle => 24.0 + (50.0 * angle).cos())]
 }
 
+fn half_circle(count: Int, miss: F64) -> Outline {
+  angles = List.filled_by(count, i => pi * F64(i) / F64(count - 1))
+  [angles.map(angle => vec2(miss + 10.0 * angle.sin(), -10.0 * angle.cos()))]
+}
+
 // Each of these takes about a second at most. The limit is the one that a user would accept.
 fn check(
   name: Str,
@@ -61,6 +66,15 @@ fn main() {
     vec(52.0, 52.0, 26.0),
     0.4,
     gear_area * tau * 26.0,
+  )
+
+  // The points are 0.0003 apart, so only the two ends are put on the axis.
+  check(
+    "a traced ball of 100,000 points",
+    () => revolve(half_circle(100_000, -0.00004), tolerance: 0.0001).shell(2.0),
+    vec(12.0, 12.0, 12.0),
+    0.25,
+    4.0 / 3.0 * pi * (1000.0 - 512.0),
   )
 
   // The loops come in no order, and each is a square that's standing on a corner.

@@ -68,6 +68,13 @@ test "sides that end up touching are refused, and counted as they were given" {
   )
 }
 
+test "a tip that ends up doubling back along the axis is refused, as it is with zeros" {
+  angles = List.filled_by(5000, i => pi * F64(i) / 4999.0)
+  ball: Outline = [angles.map(angle => vec2(10.0 * angle.sin() - 0.004, -10.0 * angle.cos()))]
+  expect revolve(ball, tolerance: 0.01) fails BadOutline.sides_meet(_, _)
+  expect revolve(mended(ball, 0.01), tolerance: 0.0) fails BadOutline.sides_meet(_, _)
+}
+
 test "a loop that ends up all on the axis is refused" {
   expect revolve(tube(0.25), tolerance: each(2.0, 1e30)) fails BadOutline.too_few_points(0)
 
