@@ -1,0 +1,46 @@
+import sdfmesh { Shape, box, cylinder, mesh, mesh_clipped, sphere, torus, vec }
+import ./generated { cube }
+import ./measuring { volume }
+
+const origin = vec(0.0, 0.0, 0.0)
+const corner = vec(1.0, 1.0, 1.0)
+
+fn has_volume(shape: Shape, expected: F64) -> Bool {
+  volume(mesh(shape, cube(2.0), 0.05)).is_near(expected, 0.005 * expected)
+}
+
+test "a cube that's shrunk and grown back is rounded, whatever is done in between" {
+  set_time_limit(120s)
+  shrunk = each(
+    box(corner * 2.0).grown(-0.5),
+    box(corner * 4.0).grown(-1.0).scaled(0.5).rotated(vec(0.0, 0.0, 1.0), 90.0).with_material(3),
+  )
+
+  expect shrunk.distance(corner).is_near(0.75.sqrt(), 1e-12)
+
+  rounded = shrunk.grown(0.5)
+  expect rounded.distance(corner).is_near(0.75.sqrt() - 0.5, 1e-12) and has_volume(rounded, 6.88)
+  expect rounded.shell(0.25).distance(corner).is_near(0.75.sqrt() - 0.5, 1e-12)
+  expect rounded.shell(0.25).distance(corner * 0.5).is_near(0.25, 1e-12)
+}
+
+test "so is a cylinder, which is a capsule if it's shrunk by its whole radius" {
+  set_time_limit(120s)
+  expect has_volume(cylinder(1.0, 2.0).grown(-0.5).grown(0.5), 5.68)
+  expect has_volume(cylinder(1.0, 3.0).grown(-1.0).grown(1.0), 7.33)
+}
+
+test "a solid that's shrunk to nothing doesn't come back" {
+  gone = each(box(vec(2.0, 2.0, 0.5)), torus(1.0, 0.25)).grown(-0.5)
+  nothing = mesh_clipped(gone.grown(each(0.5, 5.0, 1e30)), cube(2.0), 0.05)
+  expect nothing.quads.is_empty() and nothing.cut_sides.is_empty()
+}
+
+test "a shell with no cavity doesn't gain one when it's shrunk" {
+  ball = sphere(1.0).shell(each(1.0, 1.1)).grown(-0.4)
+  expect ball.distance(origin).is_near(-0.6, 1e-12) and has_volume(ball, 0.905)
+}
+
+test "in a shell's wall, the distance may be to a corner of the cavity" {
+  expect box(corner * 2.0).shell(0.5).distance(corner * 0.6).is_near(-(0.03.sqrt()), 1e-12)
+}
