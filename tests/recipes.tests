@@ -59,8 +59,9 @@ pub fn Recipe.distance(self, p: Vec) -> F64 {
     :union(a, b, blend) => rounded_min(a.distance(p), b.distance(p), blend)
     :intersection(a, b, blend) => -rounded_min(-a.distance(p), -b.distance(p), blend)
     :difference(a, b, blend) => -rounded_min(-a.distance(p), b.distance(p), blend)
-    :shell(inner, thickness) => (inner.distance(p) + thickness / 2.0).abs() - thickness / 2.0
-    :grown(inner, amount) => inner.distance(p) - amount
+    :shell(inner, thickness) if inner.is_filled_by_wall(thickness) => inner.distance(p)
+    :shell(inner, thickness) => max(inner.distance(p), -inner.grown_distance(p, -thickness))
+    :grown(inner, amount) => inner.grown_distance(p, amount)
     :moved(inner, offset) => inner.distance(p - offset)
     :rotated(inner, axis, degrees) => inner.distance(turned(p, axis, -degrees))
     :scaled(inner, factor) => inner.distance(p / factor) * factor
@@ -69,6 +70,41 @@ pub fn Recipe.distance(self, p: Vec) -> F64 {
       least(around(p, count, axis).map(q => inner.distance(q)))
     :with_material(inner, _) => inner.distance(p)
   }
+}
+
+fn Recipe.grown_distance(self, p: Vec, amount: F64) -> F64 {
+  if amount < 0.0 and @shrunk_distance(p, -amount) is some(distance) { return distance }
+
+  @distance(p) - amount
+}
+
+// Returns the true distance to what's at least `depth` inside the shape, which is infinite if
+// nothing is. It's none for a shape that goes by estimates.
+fn Recipe.shrunk_distance(self, p: Vec, depth: F64) -> F64? {
+  match self {
+    :sphere(radius) | :torus(_, radius) if depth > radius => F64.infinity()
+    :box(size) if 2.0 * depth > least([size.x, size.y, size.z]) => F64.infinity()
+    :cylinder(radius, height) if depth > min(radius, height / 2.0) => F64.infinity()
+    :sphere(radius) => Recipe.sphere(radius - depth).distance(p)
+    :torus(ring, tube) => Recipe.torus(ring, tube - depth).distance(p)
+    :box(size) => Recipe.box(size.map(side => side - 2.0 * depth)).distance(p)
+    :cylinder(radius, height) => Recipe.cylinder(radius - depth, height - 2.0 * depth).distance(p)
+    :grown(inner, amount) if amount <= depth => inner.shrunk_distance(p, depth - amount)
+    :grown(inner, amount) => (try inner.shrunk_distance(p, 0.0)) - (amount - depth)
+    :shell(inner, thickness) if inner.is_filled_by_wall(thickness) =>
+      inner.shrunk_distance(p, depth)
+    :moved(inner, offset) => inner.shrunk_distance(p - offset, depth)
+    :rotated(inner, axis, degrees) => inner.shrunk_distance(turned(p, axis, -degrees), depth)
+    :scaled(inner, factor) => (try inner.shrunk_distance(p / factor, depth / factor)) * factor
+    :with_material(inner, _) | :repeated(inner, 1, _) | :repeated_around(inner, 1, _) =>
+      inner.shrunk_distance(p, depth)
+    else => none
+  }
+}
+
+// A cavity that would be only a point, a line or a plane doesn't count.
+fn Recipe.is_filled_by_wall(self, thickness: F64) -> Bool {
+  @shrunk_distance(Vec.zero(), thickness + 1e-13) == F64.infinity()
 }
 
 // Returns the material of the part whose surface is nearest. If others are within `slack` of being

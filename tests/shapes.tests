@@ -9,7 +9,8 @@ test "a shape has the distances that its description gives" (seed: u32) {
     shape = recipe.build()
     for _ in 0..20 {
       point = any_point(edit rng, 2.5)
-      expect (shape.distance(point) - recipe.distance(point)).abs() <= 1e-12
+      (ours, expected) = (shape.distance(point), recipe.distance(point))
+      expect ours == expected or (ours - expected).abs() <= 1e-12
     }
   }
 }
