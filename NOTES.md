@@ -22,6 +22,8 @@
 11. A revolved solid is just the one that I'd get by writing 0 for each first coordinate that's
     within the tolerance.
 12. If no point has to move, the tolerance changes neither the distances nor the mesh.
+13. Growing, shrinking and shelling act on the shape that the last step left, apart from the
+    estimates that README.md lists.
 
 ## Other rules that a user would notice
 - A point whose distance is exactly 0 is outside.
@@ -42,9 +44,12 @@
 - A triangle with no area is kept, so that the mesh stays closed and each quad has two.
 - The wall of a hole has the cutter's material. Tagging the shape after the cut gives it one
   material all over.
-- `shell` and `grown` go by estimated distances for a combination, and inside a torus with no hole.
-  Two boxes that overlap by 0.2 get a wall between them from `shell(0.2)`, and
-  `torus(1.0, 2.0).grown(-1.2)` gets a hole.
+- Going by estimates, two boxes that overlap by 0.2 get a wall between them from `shell(0.2)`, and
+  `torus(1.0, 2.0).grown(-1.2)` gets a hole. A solid that's been grown by over 1e30 in all goes by
+  estimates too.
+- Once a solid has been scaled or grown, an amount or a thickness that misses half its least
+  thickness by under about 1e-14 of it counts as exactly half. So a radius of 0.3 survives being
+  shrunk by 0.1 and then by 0.2.
 - In a blend, each quad has the material of the nearer operand. A tie goes to the first.
 - Distances in a blend are estimates, so a shell or a grown surface can be thinner or thicker there
   than was asked for.

@@ -59,7 +59,7 @@ internal fn Span.abs(self) -> Span {
 }
 
 // Distances are worked out from squares of lengths. Within these limits those are far from
-// overflowing or vanishing, so no distance is ever infinite or NaN.
+// overflowing or vanishing, so no distance to a surface is ever infinite or NaN.
 internal const max_length = 1e30
 internal const min_length = 1e-30
 

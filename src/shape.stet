@@ -1,6 +1,6 @@
 // A shape is an expression that gives each point's distance to a surface, negative inside.
 
-part sampling, bounding, shape_proofs, tree_proofs, pruning_proofs
+part growing, sampling, bounding, shape_proofs, tree_proofs, pruning_proofs
 
 import extra/space { Mat3 }
 import ./geometry {
@@ -165,14 +165,6 @@ pub fn Shape.difference(take self, take other: Shape, blend: F64 = 0.0) -> Shape
   }
 
   @inverted().union(other, blend).inverted()
-}
-
-// Moves the surface outward, which rounds a solid's edges. A negative amount moves it inward.
-pub fn Shape.grown(take self, amount: F64) -> Shape fails OutOfRange { @then(:grow(amount)) }
-
-// Hollows the shape out. The outer surface stays where it is, and the wall is inside it.
-pub fn Shape.shell(take self, thickness: F64) -> Shape fails OutOfRange {
-  @then(:hollow(thickness))
 }
 
 // Gives the whole shape one material, in place of any that its parts had.

@@ -14,6 +14,9 @@ test "the gradient is the rate at which the distance changes" (seed: u32) {
   point = any_point(edit rng, 2.0)
   step = each(vec3(1e-7, 0.0, 0.0), vec3(0.0, 1e-7, 0.0), vec3(0.0, 0.0, 1e-7))
 
+  // A shape that was shrunk to nothing has no slope.
+  if shape.distance(point) == F64.infinity() { return }
+
   // At a crease, the gradient is that of one side.
   expected = shape.sample_at(point).gradient.dot(step)
   ahead = shape.distance(point + step) - shape.distance(point)

@@ -6,8 +6,8 @@ import vectors { vec2, vec3 }
 import extra/space { Mat3 }
 import ./flat { Rect, Vec2 }
 import ./geometry {
-  Points, Region, Span, Vec, check_length, check_point, is_in_range, is_length, is_within, length2,
-  length3, max_length,
+  Points, Region, Span, Vec, check_length, check_point, check_range, is_in_range, is_length,
+  is_within, length2, length3, max_length,
 }
 import ./profile { Profile, profile_has_distance, profile_keeps_to_span }
 import ./rounding {
@@ -17,16 +17,27 @@ import ./rounding {
 
 // A cylinder has a radius and a height, and a torus has the radii of its ring and of its tube. An
 // extrusion has a height. Copies of a solid share its profile, which may be large.
+//
+// The last number of a box or a cylinder is its inset, which is how far shrinking has moved each
+// face in. That may leave it with no thickness, and shrinking it any further leaves `nothing`.
 pub type Form =
   | sphere(F64)
-  | box(Vec)
-  | cylinder(F64, F64)
+  | box(Vec, F64)
+  | cylinder(F64, F64, F64)
   | torus(F64, F64)
   | extrusion(Frozen<Profile>, F64)
   | revolution(Frozen<Profile>)
+  | nothing
 
-// A form that has been placed in the world. `axes` has the directions of its own x, y and z.
-internal data Solid { form: Form, center: Vec, axes: Mat3<F64>, material: Int = 0 }
+// A form that has been placed in the world. `axes` has the directions of its own x, y and z. It
+// `is_resized` once it's been scaled or grown.
+internal data Solid {
+  form: Form,
+  center: Vec,
+  axes: Mat3<F64>,
+  material: Int = 0,
+  is_resized: Bool = false,
+}
   // The axes have a length of 1, apart from what rounding has added over many rotations.
   where is_short(axes.x), is_short(axes.y), is_short(axes.z)
 
@@ -45,10 +56,12 @@ internal spec fn Solid.is_valid(self) -> Bool {
 spec fn Form.is_valid(self) -> Bool {
   match self {
     :sphere(radius) => is_length(radius)
-    :box(size) => is_length(size.x) and is_length(size.y) and is_length(size.z)
-    :cylinder(a, b) | :torus(a, b) => is_length(a) and is_length(b)
+    :box(size, inset) =>
+      is_length(size.x) and is_length(size.y) and is_length(size.z) and 0.0 <= inset <= max_length
+    :cylinder(a, b, inset) => is_length(a) and is_length(b) and 0.0 <= inset <= max_length
+    :torus(a, b) => is_length(a) and is_length(b)
     :extrusion(_, height) => is_length(height)
-    :revolution(_) => true
+    :revolution(_) | :nothing => true
   }
 }
 
@@ -58,8 +71,8 @@ internal fn Solid.check(self) {
   check_point("a coordinate of a solid's center", @center)
   match @form {
     :sphere(radius) => check_length("a sphere's radius", radius)
-    :box(size) => for axis in 0..3 { check_length("a box's size", size.component(axis)) }
-    :cylinder(radius, height) => {
+    :box(size, _) => for axis in 0..3 { check_length("a box's size", size.component(axis)) }
+    :cylinder(radius, height, _) => {
       check_length("a cylinder's radius", radius)
       check_length("a cylinder's height", height)
     }
@@ -68,7 +81,33 @@ internal fn Solid.check(self) {
       check_length("a torus's tube radius", tube)
     }
     :extrusion(_, height) => check_length("an extrusion's height", height)
-    :revolution(_) => {}
+    :revolution(_) | :nothing => {}
+  }
+
+  if @form.inset() is some(inset) {
+    check_range("the amount to shrink by", inset, 0.0, max_length)
+  }
+}
+
+// Returns half of the least thickness, or none if that isn't known.
+internal fn Form.depth(self) -> F64? {
+  match self {
+    :sphere(radius) | :torus(_, radius) => radius
+    :box(size, inset) => min(min(size.x, size.y), size.z) * 0.5 - inset
+    :cylinder(radius, height, inset) => min(radius, height * 0.5) - inset
+    :extrusion(_, _) | :revolution(_) | :nothing => none
+  }
+}
+
+internal fn Form.inset(self) -> F64? {
+  if self is :box(_, inset) | :cylinder(_, _, inset) { inset } else { none }
+}
+
+internal fn Form.inset_by(self, amount: F64) -> Form {
+  match self {
+    :box(size, inset) => :box(size, inset + amount)
+    :cylinder(radius, height, inset) => :cylinder(radius, height, inset + amount)
+    else => panic("only a box or a cylinder has an inset")
   }
 }
 
@@ -79,25 +118,27 @@ internal fn Solid.rotated(self, rotation: Mat3<F64>) -> Solid {
 internal fn Solid.scaled(self, factor: F64) -> Solid {
   form: Form = match @form {
     :sphere(radius) => :sphere(radius * factor)
-    :box(size) => :box(size * factor)
-    :cylinder(radius, height) => :cylinder(radius * factor, height * factor)
+    :box(size, inset) => :box(size * factor, inset * factor)
+    :cylinder(radius, height, inset) => :cylinder(radius * factor, height * factor, inset * factor)
     :torus(ring, tube) => :torus(ring * factor, tube * factor)
     :extrusion(profile, height) => :extrusion(Frozen.of(profile.scaled(factor)), height * factor)
     :revolution(profile) => :revolution(Frozen.of(profile.scaled(factor)))
+    :nothing => :nothing
   }
 
-  Solid { ..self, form, center: @center * factor }
+  Solid { ..self, form, center: @center * factor, is_resized: true }
 }
 
 // No point of the solid is further than this from its center.
 internal fn Solid.outer_radius(self) -> F64 {
   match @form {
     :sphere(radius) => radius
-    :box(size) => size.length() * 0.5
-    :cylinder(radius, height) => length2(radius, height * 0.5)
+    :box(size, _) => size.length() * 0.5
+    :cylinder(radius, height, _) => length2(radius, height * 0.5)
     :torus(ring, tube) => ring + tube
     :extrusion(profile, height) => Vec.of(profile.extent(), height * 0.5).length()
     :revolution(profile) => profile.extent().length()
+    :nothing => 0.0
   }
 }
 
@@ -110,10 +151,10 @@ internal simd fn Solid.distances(self, points: Points) -> List<F64> {
 
   match @form {
     :sphere(radius) => @distances_to(:sphere(radius), points)
-    :box(size) => @distances_to(:box(size), points)
-    :cylinder(radius, height) => @distances_to(:cylinder(radius, height), points)
+    :box(size, inset) => @distances_to(:box(size, inset), points)
+    :cylinder(radius, height, inset) => @distances_to(:cylinder(radius, height, inset), points)
     :torus(ring, tube) => @distances_to(:torus(ring, tube), points)
-    :extrusion(_, _) | :revolution(_) => @distances_to(@form, points)
+    :extrusion(_, _) | :revolution(_) | :nothing => @distances_to(@form, points)
   }
 }
 
@@ -151,12 +192,21 @@ inline fn Form.distance(self, local: Vec) -> F64 {
   p = local.abs()
   match self {
     :sphere(radius) => length3(p.x, p.y, p.z) - radius
-    :box(size) => corner3(p.x - size.x * 0.5, p.y - size.y * 0.5, p.z - size.z * 0.5)
-    :cylinder(radius, height) => corner2(length2(p.x, p.y) - radius, p.z - height * 0.5)
+    :box(size, inset) => {
+      faces = box_faces(p, size, inset)
+      corner3(faces.x, faces.y, faces.z)
+    }
+    :cylinder(radius, height, inset) =>
+      corner2(length2(p.x, p.y) - radius + inset, p.z - height * 0.5 + inset)
     :torus(ring, tube) => length2((length2(p.x, p.y) - ring).abs(), p.z) - tube
     :extrusion(profile, height) => corner2(profile.distance(local.xy()), p.z - height * 0.5)
     :revolution(profile) => profile.distance(unrevolved(local))
+    :nothing => F64.infinity()
   }
+}
+
+inline fn box_faces(p: Vec, size: Vec, inset: F64) -> Vec {
+  p - size * 0.5 + vec3(inset, inset, inset)
 }
 
 // Returns a point's distance from the z axis, and its height.
@@ -205,7 +255,10 @@ fn Form.span(self, x: Span, y: Span, z: Span) -> Span {
   near = vec3(x.abs().low, y.abs().low, z.abs().low)
   far = vec3(x.abs().high, y.abs().high, z.abs().high)
   match self {
-    :sphere(_) | :box(_) | :cylinder(_, _) => Span { low: @distance(near), high: @distance(far) }
+    :sphere(_) | :box(_, _) | :cylinder(_, _, _) | :nothing => Span {
+      low: @distance(near),
+      high: @distance(far),
+    }
     :torus(ring, tube) => torus_span(ring, tube, near, far)
     :extrusion(profile, height) => {
       wall = profile.span(Rect { low: vec2(x.low, y.low), high: vec2(x.high, y.high) })
@@ -230,9 +283,9 @@ fn Form.gradient(self, local: Vec, lower: Vec) -> Vec {
   (p, signs) = (local.abs(), local.map(x => if x < 0.0 { -1.0 } else { 1.0 }))
   match self {
     :sphere(_) => p.normalize_or_zero() * signs
-    :box(size) => corner_gradient(p - size * 0.5) * signs
-    :cylinder(radius, height) => {
-      faces = vec3(length2(p.x, p.y) - radius, -F64.infinity(), p.z - height * 0.5)
+    :box(size, inset) => corner_gradient(box_faces(p, size, inset)) * signs
+    :cylinder(radius, height, inset) => {
+      faces = vec3(length2(p.x, p.y) - radius + inset, -F64.infinity(), p.z - height * 0.5 + inset)
       revolved(corner_gradient(faces), p) * signs
     }
     :torus(ring, _) =>
@@ -247,6 +300,7 @@ fn Form.gradient(self, local: Vec, lower: Vec) -> Vec {
       flat = profile.gradient(unrevolved(local), unrevolved(lower))
       revolved(vec3(flat.x, 0.0, flat.y), local)
     }
+    :nothing => Vec.zero()
   }
 }
 

@@ -22,12 +22,14 @@ proof fn form_has_distance(form: Form, local: Vec) {
   p = local.abs()
   match form {
     :sphere(_) => length3_is_number(p.x, p.y, p.z)
-    :box(size) => {
-      faces = p - size * 0.5
+    :box(size, inset) => {
+      faces = box_faces(p, size, inset)
       length3_is_number(max(faces.x, 0.0), max(faces.y, 0.0), max(faces.z, 0.0))
     }
-    :cylinder(radius, height) =>
-      length2_is_number(max(length2(p.x, p.y) - radius, 0.0), max(p.z - height * 0.5, 0.0))
+    :cylinder(radius, height, inset) => length2_is_number(
+      max(length2(p.x, p.y) - radius + inset, 0.0),
+      max(p.z - height * 0.5 + inset, 0.0),
+    )
     :torus(ring, _) => length2_is_number((length2(p.x, p.y) - ring).abs(), p.z)
     :extrusion(profile, height) => {
       profile_has_distance(profile, local.xy())
@@ -38,6 +40,7 @@ proof fn form_has_distance(form: Form, local: Vec) {
       length2_keeps_order(p.x, p.y, 1e52, 1e52)
       profile_has_distance(profile, unrevolved(local))
     }
+    :nothing => {}
   }
 }
 
@@ -107,7 +110,7 @@ proof fn form_keeps_to_span(form: Form, x: Span, y: Span, z: Span, local: Vec) {
   prove is_mirrored(near) and is_mirrored(p) and is_at_most(near, p) and is_at_most(p, far)
   match form {
     // These forms' distances only grow away from the center.
-    :sphere(_) | :box(_) | :cylinder(_, _) => {
+    :sphere(_) | :box(_, _) | :cylinder(_, _, _) => {
       convex_form_keeps_order(form, near, local)
       convex_form_keeps_order(form, local, far)
     }
@@ -125,6 +128,7 @@ proof fn form_keeps_to_span(form: Form, x: Span, y: Span, z: Span, local: Vec) {
       (low, high) = (vec2(length2(near.x, near.y), z.low), vec2(length2(far.x, far.y), z.high))
       profile_keeps_to_span(profile, Rect { low, high }, unrevolved(local))
     }
+    :nothing => {}
   }
 }
 
@@ -151,7 +155,7 @@ proof fn ring_keeps_order(x: F64, y: F64, big_x: F64, big_y: F64, radius: F64) {
 }
 
 proof fn convex_form_keeps_order(form: Form, near: Vec, far: Vec) {
-  require form is :sphere(_) | :box(_) | :cylinder(_, _), is_at_most(near.abs(), far.abs())
+  require form is :sphere(_) | :box(_, _) | :cylinder(_, _, _), is_at_most(near.abs(), far.abs())
 
   claim at_most(form.distance(near), form.distance(far))
 
@@ -161,11 +165,31 @@ proof fn convex_form_keeps_order(form: Form, near: Vec, far: Vec) {
     differences_keep_order(length3(p.x, p.y, p.z), length3(q.x, q.y, q.z), radius)
   }
 
-  if form is :box(size) { corner3_keeps_order(p - size * 0.5, q - size * 0.5) }
-  if form is :cylinder(radius, height) {
-    ring_keeps_order(p.x, p.y, q.x, q.y, radius)
-    prism_keeps_order(length2(p.x, p.y) - radius, p.z, length2(q.x, q.y) - radius, q.z, height)
+  if form is :box(size, inset) {
+    face_keeps_order(p.x, q.x, size.x * 0.5, inset)
+    face_keeps_order(p.y, q.y, size.y * 0.5, inset)
+    face_keeps_order(p.z, q.z, size.z * 0.5, inset)
+    corner3_keeps_order(box_faces(p, size, inset), box_faces(q, size, inset))
   }
+
+  if form is :cylinder(radius, height, inset) {
+    (out, big_out) = (length2(p.x, p.y), length2(q.x, q.y))
+    length2_keeps_order(p.x, p.y, q.x, q.y)
+    face_keeps_order(out, big_out, radius, inset)
+    face_keeps_order(p.z, q.z, height * 0.5, inset)
+    corner2_keeps_order(
+      out - radius + inset,
+      p.z - height * 0.5 + inset,
+      big_out - radius + inset,
+      q.z - height * 0.5 + inset,
+    )
+  }
+}
+
+proof fn face_keeps_order(a: F64, big_a: F64, half: F64, inset: F64) {
+  require at_most(a, big_a)
+
+  claim at_most(a - half + inset, big_a - half + inset)
 }
 
 proof fn differences_keep_order(a: F64, big_a: F64, b: F64) {

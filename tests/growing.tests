@@ -44,3 +44,37 @@ test "a shell with no cavity doesn't gain one when it's shrunk" {
 test "in a shell's wall, the distance may be to a corner of the cavity" {
   expect box(corner * 2.0).shell(0.5).distance(corner * 0.6).is_near(-(0.03.sqrt()), 1e-12)
 }
+
+test "a solid survives being shrunk by exactly half, and no more" {
+  solid = each(box(vec(2.0, 0.5, 2.0)), cylinder(0.25, 2.0), cylinder(1.0, 0.5), sphere(0.25))
+  expect solid.grown(-0.25).moved(corner).scaled(2.0).grown(1.0).distance(corner * 2.0) == -1.0
+  expect solid.grown(-(0.25.nextafter(1.0))).grown(1.0).distance(origin) == F64.infinity()
+}
+
+test "rounding in earlier steps doesn't turn exactly half into more or less" {
+  (rod, radius) = each(
+    (cylinder(0.3, 9.0).grown(-0.1), 0.2),
+    (cylinder(0.1, 9.0).grown(0.7), 0.8),
+    (cylinder(0.1, 9.0).grown(0.2), 0.3),
+    (cylinder(0.75, 9.0).scaled(25.4), 19.05),
+  )
+
+  expect rod.grown(-radius).grown(radius).distance(origin).is_near(-radius, 1e-12)
+  expect rod.shell(radius).distance(origin).is_near(-radius, 1e-12)
+}
+
+test "a solid that's gone adds nothing to a combination, and cuts nothing from it" {
+  (ball, gone, blend) = (sphere(1.0), sphere(1.0).grown(-1.1), each(0.0, 0.5))
+  whole = each(gone.union(ball, blend), ball.difference(gone.shell(0.1), blend))
+  expect mesh(whole, cube(2.0), 0.25) == mesh(ball, cube(2.0), 0.25)
+  expect mesh(ball.intersection(gone, blend).grown(9.0), cube(2.0), 0.25).quads.is_empty()
+}
+
+test "a combination goes by estimates, so it isn't rounded" {
+  both = box(corner * 2.0).union(sphere(0.5))
+  expect both.grown(-0.5).grown(0.5).distance(corner) == 0.0
+}
+
+test "the limit on growing is for each amount, and not for their sum" {
+  expect sphere(1.0).grown(1e30).grown(1e30).distance(origin) == -2e30
+}
