@@ -1,5 +1,7 @@
 import random { Rng }
 import vectors { vec2 }
+import /sdfmesh { revolve, vec }
+import /tests/drawings { distance_to_revolution }
 import ./geometry { OutOfRange }
 import ./profile { Profile }
 
@@ -125,22 +127,66 @@ test "an outline is refused just if it's at fault, and the fault that's named is
   var rng = random.new(seed)
   for _ in 0..100 {
     loops = List.filled_by(rng.between(1, 3), _ => any_dots(edit rng))
-    var lines = List<Line>(), faults = List<BadOutline>()
-    for loop_index, dots in loops {
-      if Set.of(dots).size < 3 { faults.push(:too_few_points(loop_index)) }
-      lines.append(lines_of(dots, loop_index))
-    }
-
-    for i, a in lines {
-      for b in lines[i + 1..] {
-        if are_at_fault(a, b) { faults.push(:sides_meet(a.place, b.place)) }
-      }
-    }
-
+    faults = faults_of(loops, are_at_fault)
     (scale, shift) = (2.0.powi(rng.between(-1000, 60)), if rng.chance(0.3) { 1e9 } else { -5.0 })
     match refusal(drawn(loops, scale, shift)) {
       some(fault) => expect faults.has(fault)
       none => expect faults.is_empty()
+    }
+  }
+}
+
+fn Line.is_on_axis(self) -> Bool { @from.0 == 0 and @to.0 == 0 }
+
+fn faults_of(loops: [List<Dot>], is_fault: fn(Line, Line) -> Bool) -> List<BadOutline> {
+  var lines = List<Line>(), faults = List<BadOutline>()
+  for loop_index, dots in loops {
+    if Set.of(dots).size < 3 { faults.push(:too_few_points(loop_index)) }
+    lines.append(lines_of(dots, loop_index))
+  }
+
+  for i, a in lines {
+    for b in lines[i + 1..] {
+      if is_fault(a, b) { faults.push(:sides_meet(a.place, b.place)) }
+    }
+  }
+
+  faults
+}
+
+// A side along the axis is only at fault with another of a loop that's all there.
+fn revolved_faults(loops: [List<Dot>]) -> List<BadOutline> {
+  faults_of(loops, (a, b) => {
+    own = a.place.loop_index
+    is_flat = own == b.place.loop_index and loops[own].all(dot => dot.0 == 0)
+    are_at_fault(a, b) and (is_flat or not (a.is_on_axis() or b.is_on_axis()))
+  })
+}
+
+// About a third of the points are on the axis.
+fn any_section(edit rng: Rng) -> List<List<Dot>> {
+  List.filled_by(rng.between(1, 2), _ => {
+    y = rng.below(5)
+    List.filled_by(rng.between(3, 6), _ => (max(rng.between(-2, 6), 0), y + rng.below(5)))
+  })
+}
+
+test "a revolved outline is refused just if it's at fault, and else has true distances" (
+  seed: u32,
+) {
+  var rng = random.new(seed)
+  for _ in 0..100 {
+    loops = any_section(edit rng)
+    faults = revolved_faults(loops)
+    part = revolve(drawn(loops)) catch BadOutline(fault) {
+      expect faults.has(fault)
+      continue
+    }
+
+    expect faults.is_empty()
+    for _ in 0..10 {
+      point = vec(F64(rng.below(4)) * rng.float(), 0.0, F64(rng.below(18)) / 2.0)
+      expect part.distance(point).is_near(distance_to_revolution(drawn(loops), point), 1e-12)
     }
   }
 }
