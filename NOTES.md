@@ -1,10 +1,7 @@
 # Notes
 
 ## Open questions about the spec
-- Should a revolved outline be allowed to double back along the axis? If the tolerance takes in a
-  tip and its neighbor at another z, as on a finely traced ball, two sides overlap there. One such
-  loop is (0, 0), (3, 0), (0.006, 3.99), (0.001, 4), with a tolerance of 0.01. It's refused for now,
-  as it is with the zeros written by hand (rules 10 and 11), though neither side is a surface.
+None.
 
 ## Rules that must always hold
 1. Each interior grid edge with one end inside the shape and one end outside gives exactly one
@@ -18,7 +15,8 @@
 8. The shape is the one that I described, with each call applied in the order that I wrote it.
 9. The distance to an extruded or revolved outline is the true distance to that solid's surface,
    negative just where I'm inside it.
-10. An outline that crosses or touches itself is refused, and never meshed as a guess.
+10. Two sides of an outline that meet are refused, and never meshed as a guess, unless one lies
+    along the axis, or they only meet within the tolerance and it mends them.
 11. A revolved solid is just the one that I'd get by writing 0 for each first coordinate that's
     within the tolerance.
 12. If no point has to move, the tolerance changes neither the distances nor the mesh.
@@ -69,6 +67,9 @@
   also mend an overlap, as when two neighbors end up in the same place.
 - A bad tolerance is reported before any fault in the outline. A coordinate that's out of range is
   refused, and doesn't count toward the default tolerance.
-- A revolved side that lies along the axis isn't a surface, even in a shell.
+- A revolved side that lies along the axis isn't a surface, even in a shell. Two sides with such
+  sides between them aren't neighbors, so they may not share a corner.
+- A loop that lies wholly on the axis is refused by naming two of its sides, unless it has too few
+  points.
 - A point on a side that's parallel to one of the outline's axes has a distance of exactly 0.
 - An outline has no least size, but a distance to one that's under about 1e-160 rounds to 0.

@@ -97,7 +97,37 @@ fn corners_of(points: [Vec2], loop_index: Int, is_revolved: Bool) -> List<Corner
 
 internal fn check_sides(sides: Chain) {
   (first, second) = sides.clash() else return
-  (a, b) = (first.place, second.place)
+  fail meeting(first.place, second.place)
+}
+
+// Refuses the two faults that `check_sides` misses by leaving out the sides along the axis: a loop
+// that has no others, and two other sides that meet there without being neighbors.
+internal fn check_axis(loops: [List<Corner>]) {
+  // Each corner where the surface gets to the axis, with the place of a side that brings it there.
+  var poles = List<Corner>()
+  for corners in loops {
+    // Such a loop has to double back, so two of its own sides are named.
+    if corners.all(corner => corner.point.x == 0.0) { check_sides(Chain([corners], false)) }
+
+    for i, corner in corners {
+      if corner.point.x != 0.0 { continue }
+
+      (before, after) = (corners[(i - 1).floor_mod(corners.size)], corners[(i + 1) % corners.size])
+      if after.point.x != 0.0 {
+        poles.push(corner)
+      } else if before.point.x != 0.0 {
+        poles.push(Corner { ..corner, place: before.place })
+      }
+    }
+  }
+
+  poles.sort_by(pole => pole.point.y)
+  for i in 1..poles.size {
+    if poles[i - 1].point == poles[i].point { fail meeting(poles[i - 1].place, poles[i].place) }
+  }
+}
+
+fn meeting(a: Place, b: Place) -> BadOutline {
   is_in_order = (a.loop_index, a.index) < (b.loop_index, b.index)
-  fail if is_in_order { BadOutline.sides_meet(a, b) } else { BadOutline.sides_meet(b, a) }
+  if is_in_order { :sides_meet(a, b) } else { :sides_meet(b, a) }
 }

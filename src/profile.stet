@@ -13,6 +13,7 @@ pub fn Profile.new(drawing: Outline, is_revolved: Bool = false) -> Profile {
   loops = outline.loops_of(drawing, is_revolved)
   sides = Chain(loops, is_revolved)
   outline.check_sides(sides)
+  if is_revolved { outline.check_axis(loops) }
   Profile { loops, is_revolved, sides }
 }
 

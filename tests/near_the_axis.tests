@@ -59,20 +59,21 @@ test "the tolerance applies to every loop" {
 }
 
 test "sides that end up touching are refused, and counted as they were given" {
-  // The first two points become one, and the notch reaches the last side.
-  notched = drawn([(0.002, 0.0), (0.005, 0.0), (2.0, 0.0), (0.008, 1.0), (2.0, 2.0), (0.0, 2.0)])
-  expect revolve([notched], tolerance: 0.005) succeeds
-  expect revolve([notched], tolerance: 0.01) fails BadOutline.sides_meet(
+  // The first two points become one, and the wedge reaches the end of the notch.
+  notched = drawn([(0.002, 0.0), (0.005, 0.0), (2.0, 0.0), (0.0, 1.0), (2.0, 2.0), (0.0, 2.0)])
+  wedge = drawn([(0.008, 1.0), (2.0, 0.5), (2.0, 1.5)])
+  expect revolve([notched, wedge], tolerance: 0.005) succeeds
+  expect revolve([notched, wedge], tolerance: 0.01) fails BadOutline.sides_meet(
     Place { loop_index: 0, index: 2 | 3 },
-    Place { loop_index: 0, index: 5 },
+    Place { loop_index: 1, index: 0 | 2 },
   )
 }
 
-test "a tip that ends up doubling back along the axis is refused, as it is with zeros" {
+test "a tip that ends up doubling back along the axis is accepted, as it is with zeros" {
   angles = List.filled_by(5000, i => pi * F64(i) / 4999.0)
   ball: Outline = [angles.map(angle => vec2(10.0 * angle.sin() - 0.004, -10.0 * angle.cos()))]
-  expect revolve(ball, tolerance: 0.01) fails BadOutline.sides_meet(_, _)
-  expect revolve(mended(ball, 0.01), tolerance: 0.0) fails BadOutline.sides_meet(_, _)
+  part = each(revolve(ball, tolerance: 0.01), revolve(mended(ball, 0.01), tolerance: 0.0))
+  expect part.distance(origin).is_near(distance_to_revolution(ball, origin, 0.01), 1e-12)
 }
 
 test "a loop that ends up all on the axis is refused" {

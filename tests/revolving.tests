@@ -75,15 +75,6 @@ test "an outline that crosses the axis can be extruded, but not revolved" {
   expect revolve([wedge]) fails BadOutline.negative_radius(Place { loop_index: 0, index: 0 })
 }
 
-test "sides may not overlap or touch, even on the axis" {
-  notched = drawn([(0.0, 0.0), (2.0, 0.0), (0.0, 1.0), (2.0, 2.0), (0.0, 2.0)])
-  expect revolve([notched]) fails BadOutline.sides_meet(_, _)
-  expect revolve([
-    rectangle(0.0, 0.0, 3.0, 3.0),
-    rectangle(0.0, 1.0, 1.0, 2.0),
-  ]) fails BadOutline.sides_meet(_, _)
-}
-
 test "a coordinate can't be scaled out of range" {
   expect cone().scaled(1e15).scaled(1e15) fails OutOfRange { .. }
 }
