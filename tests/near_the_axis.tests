@@ -69,6 +69,20 @@ test "sides that end up touching are refused, and counted as they were given" {
   )
 }
 
+test "sides that cross as they were drawn are refused, even if moving a point parts them" {
+  outer = drawn([(0.009, 0.0), (3.0, 0.0), (3.0, 4.0)])
+  inner = drawn([(1.502, 2.0), (2.5, 1.0), (2.5, 2.0)])
+  expect revolve([outer, inner], tolerance: each(0.0, 0.01)) fails BadOutline.sides_meet(
+    Place { loop_index: 0, index: 2 },
+    Place { loop_index: 1, index: 0 | 2 },
+  )
+}
+
+test "sides that only meet within the tolerance are mended" {
+  points = drawn([(-0.004, 0.0), (3.0, 0.0), (0.0, 4.0), (each(0.004, 0.01), 0.0)])
+  expect revolve([points], tolerance: 0.01).distance(vec(0.0, 0.0, 2.0)).is_near(-1.2, 1e-12)
+}
+
 test "a tip that ends up doubling back along the axis is accepted, as it is with zeros" {
   angles = List.filled_by(5000, i => pi * F64(i) / 4999.0)
   ball: Outline = [angles.map(angle => vec2(10.0 * angle.sin() - 0.004, -10.0 * angle.cos()))]
