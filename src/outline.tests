@@ -191,6 +191,43 @@ test "a revolved outline is refused just if it's at fault, and else has true dis
   }
 }
 
+// Whether two sides that meet do so anywhere that's more than `limit` from the axis.
+fn meet_beyond(a: Line, b: Line, limit: Int) -> Bool {
+  if [a.from, a.to, b.from, b.to].any(dot => dot.0 > limit and a.has(dot) and b.has(dot)) {
+    return true
+  }
+
+  // Their lines cross `share / whole` of the way along `a`.
+  (run, rise) = (b.to.0 - b.from.0, b.to.1 - b.from.1)
+  share = (b.from.0 - a.from.0) * rise - (b.from.1 - a.from.1) * run
+  whole = (a.to.0 - a.from.0) * rise - (a.to.1 - a.from.1) * run
+  ((a.from.0 - limit) * whole + (a.to.0 - a.from.0) * share) * whole > 0
+}
+
+test "with a tolerance, it's refused just for a fault that's left or was drawn beyond it" (
+  seed: u32,
+) {
+  var rng = random.new(seed)
+  for _ in 0..100 {
+    limit = rng.between(1, 3)
+    loops = any_section(edit rng).map(dots => dots.map(((x, y)) => {
+      if x == 0 { (-rng.below(limit + 1), y) } else { (x, y) }
+    }))
+
+    moved = loops.map(dots => dots.map(((x, y)) => (if x <= limit { 0 } else { x }, y)))
+    faults = revolved_faults(moved)
+      + faults_of(loops, (a, b) => are_at_fault(a, b) and meet_beyond(a, b, limit))
+
+    scale = 2.0.powi(rng.between(-900, 60))
+    _ = revolve(drawn(loops, scale), F64(limit) * scale) catch BadOutline(fault) {
+      expect faults.has(fault)
+      continue
+    }
+
+    expect faults.is_empty()
+  }
+}
+
 test "one fault is found among thousands of sides, wherever it is" (seed: u32) {
   set_time_limit(120s)
   var rng = random.new(seed)
