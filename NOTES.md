@@ -64,7 +64,8 @@ None.
   revolved outline can't have a point that's further over the axis than its tolerance.
 - A revolved outline's loops and sides are judged after its points are put on the axis. So the
   tolerance, even the default one, can flatten a loop or make sides meet, which is refused. It can
-  also mend an overlap, as when two neighbors end up in the same place.
+  also mend an overlap that's within it, as when two neighbors end up in the same place. A fault
+  that's left after the move is named before one that's only in the drawing.
 - A bad tolerance is reported before any fault in the outline. A coordinate that's out of range is
   refused, and doesn't count toward the default tolerance.
 - A revolved side that lies along the axis isn't a surface, even in a shell. Two sides with such

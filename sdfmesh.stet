@@ -63,7 +63,8 @@ pub fn extrude(drawing: Outline, height: F64) -> Shape fails OutOfRange | BadOut
 // the axis, and its second is its z. A side that lies along the axis isn't a surface.
 //
 // A point that's within `tolerance` of the axis, on either side, is first put on it. With none
-// given, it's 1e-12 of the outline's largest coordinate, ignoring signs.
+// given, it's 1e-12 of the outline's largest coordinate, ignoring signs. Sides that meet further
+// from the axis than that are refused, even if moving the points would part them.
 pub fn revolve(drawing: Outline, tolerance: F64? = none) -> Shape fails OutOfRange | BadOutline {
   // The solid is the one that an outline mended by hand gives, with no tolerance involved.
   claim if succeeds {
@@ -74,8 +75,11 @@ pub fn revolve(drawing: Outline, tolerance: F64? = none) -> Shape fails OutOfRan
     }
   }
 
-  snapped = outline.snapped_to_axis(drawing, tolerance else outline.default_tolerance(drawing))
-  revolve_exactly(snapped)
+  limit = tolerance else outline.default_tolerance(drawing)
+  snapped = outline.snapped_to_axis(drawing, limit)
+  solid = revolve_exactly(snapped)
+  if snapped != drawing { outline.check_as_drawn(drawing, limit) }
+  solid
 }
 
 fn revolve_exactly(drawing: Outline) -> Shape {

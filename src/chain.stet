@@ -154,21 +154,22 @@ fn Chain.nearer(self, rect: Rect, box_gap: F64, best: Nearest) -> Nearest {
   }
 }
 
-// Returns two sides that cross, overlap or touch, if any do.
-internal fn Chain.clash(self) -> (Segment, Segment)? {
+// Returns two sides that cross, overlap or touch where x is over `beyond`, if any do.
+internal fn Chain.clash(self, beyond: F64) -> (Segment, Segment)? {
   :two(first, second) = @parts else return none
-  first.clash() else second.clash() else first.clash_with(second)
+  first.clash(beyond) else second.clash(beyond) else first.clash_with(second, beyond)
 }
 
-fn Chain.clash_with(self, other: Chain) -> (Segment, Segment)? {
+fn Chain.clash_with(self, other: Chain, beyond: F64) -> (Segment, Segment)? {
   if not @box.meets(other.box) { return none }
 
   // The two take turns at being split.
   match @parts {
-    :two(first, second) => other.clash_with(first) else other.clash_with(second)
+    :two(first, second) => other.clash_with(first, beyond) else other.clash_with(second, beyond)
     :one(own) => match other.parts {
-      :two(first, second) => @clash_with(first) else @clash_with(second)
-      :one(theirs) => if own.clashes_with(theirs) { (own, theirs) } else { none }
+      :two(first, second) => @clash_with(first, beyond) else @clash_with(second, beyond)
+      :one(theirs) if own.clashes_with(theirs) and own.meets_beyond(theirs, beyond) => (own, theirs)
+      :one(_) => none
     }
   }
 }

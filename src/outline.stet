@@ -95,9 +95,15 @@ fn corners_of(points: [Vec2], loop_index: Int, is_revolved: Bool) -> List<Corner
   corners
 }
 
-internal fn check_sides(sides: Chain) {
-  (first, second) = sides.clash() else return
+internal fn check_sides(sides: Chain, beyond: F64 = -F64.infinity()) {
+  (first, second) = sides.clash(beyond) else return
   fail meeting(first.place, second.place)
+}
+
+// Refuses sides that meet as they were drawn, further from the axis than the tolerance. Putting a
+// point on the axis tilts its whole side, which could part them.
+pub fn check_as_drawn(outline: Outline, tolerance: F64) {
+  check_sides(Chain(loops_of(outline, false), false), beyond: tolerance)
 }
 
 // Refuses the two faults that `check_sides` misses by leaving out the sides along the axis: a loop

@@ -154,6 +154,22 @@ internal fn Segment.clashes_with(self, other: Segment) -> Bool {
   not @has_on_one_hand(other) and not other.has_on_one_hand(self)
 }
 
+// Whether two sides that clash do so anywhere that x is over `limit`.
+internal fn Segment.meets_beyond(self, other: Segment, limit: F64) -> Bool {
+  if min(@box().high.x, other.box().high.x) <= limit { return false }
+  if max(@box().low.x, other.box().low.x) > limit { return true }
+
+  // Both pass through the limit, so if they're parallel, they overlap beyond it.
+  sine = @direction.cross(other.direction)
+  if sine.abs() <= least_angle { return true }
+
+  // Rounding mustn't take a crossing that's just at the limit past it.
+  offset = other.start - @start
+  run = @direction.x * offset.cross(other.direction) / sine
+  error = least_angle * max(offset.max_abs_component(), (@end - @start).max_abs_component())
+  run - error / sine.abs() > limit - @start.x
+}
+
 // Whether all of `other` is to the left of this side's line, or all of it is to the right.
 fn Segment.has_on_one_hand(self, other: Segment) -> Bool {
   first = @direction.cross(direction_of(other.start - @start))
