@@ -53,7 +53,8 @@ None.
   than was asked for.
 - A turn about x, y or z leaves each height along that axis exactly as it was.
 - An outline's loops may be concave, go either way around, start anywhere and come in any order. A
-  place is in the outline if it's inside an odd number of them.
+  place is in the outline if it's inside an odd number of them. A revolved loop that goes around it
+  twice, by way of the axis, counts twice.
 - A point that repeats the one before it counts once, and so does a last point that repeats the
   first. Failures still count it. Side i goes from point i to the next, so the side that leaves a
   repeated point has the number of the last repeat.

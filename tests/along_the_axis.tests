@@ -32,6 +32,11 @@ test "a loop within a loop may be a cavity on the axis, but can't be extruded" {
   expect extrude(loops, 1.0) fails BadOutline.sides_meet(_, _)
 }
 
+test "so may a loop that goes around twice, by way of the axis" {
+  coil = revolve([drawn([(0.0, 7.0), (0.0, 4.0), (4.0, 6.0), (0.0, 8.0), (0.0, 6.0), (1.0, 5.0)])])
+  expect coil.distance(vec(0.3, 0.0, 6.0)) > 0.0 and coil.distance(vec(2.0, 0.0, 6.0)) < 0.0
+}
+
 test "a notch may reach the axis" {
   notched = drawn([(0.0, 0.0), (2.0, 0.0), (0.0, 1.0), (2.0, 2.0), (0.0, 2.0)])
   expect revolve([notched]).distance(vec(0.0, 0.0, 0.25)) == -0.25

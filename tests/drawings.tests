@@ -1,7 +1,7 @@
 // Makes outlines for the other tests, and has a plain model of their distances. The model shares no
 // code with the package. It tries every side, and finds what's inside by adding up angles.
 
-import math { pi, tau }
+import math { tau }
 import random { Rng }
 import vectors { Vec2, Vec3, vec2 }
 
@@ -112,7 +112,7 @@ pub fn distance_to_outline(loops: [Loop], point: Vec2<F64>, is_revolved: Bool = 
         min(nearest, a.mix(b, (a.dot(a - b) / (a - b).length_squared()).clamp(0.0, 1.0)).length())
     }
 
-    if angle.abs() > pi { depth += 1 }
+    depth += (angle.abs() / tau).round().to_int() else panic("the angles are finite")
   }
 
   if depth % 2 == 1 { -nearest } else { nearest }
