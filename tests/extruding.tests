@@ -52,6 +52,15 @@ test "a gear of 1,000 points is closed, and has its volume" {
   expect is_closed(part) and volume(part).is_near(9055.2, 0.005 * 9055.2)
 }
 
+test "a finely drawn disc's distance is to its cap, its rim or its wall" {
+  circle = star(10_000, _ => 50.0)
+  expect extrude([circle], 4.0).distance(vec(0.0, 0.0, 0.0)) == -2.0
+  expect extrude([circle], 4.0).distance(vec(53.0, 0.0, 6.0)).is_near(5.0, 1e-12)
+
+  to_wall = extrude([circle], 400.0).distance(vec(0.0, 0.0, 0.0))
+  expect to_wall.is_near(-50.0 * 0.018.to_radians().cos(), 1e-12)
+}
+
 test "a bad outline is refused with a failure that says where" {
   _ = extrude(
     [drawn([(0.0, 0.0), (2.0, 2.0), (2.0, 0.0), (0.0, 2.0)])],
