@@ -108,7 +108,16 @@ internal fn Chain.nearest(self, rect: Rect) -> Nearest {
   claim if rect.is_in_range() { @has_none_nearer(rect, result.gap) }
 
   segment = @first_segment()
+  proof if rect.is_in_range() { segment_gap_keeps_order(segment, rect, rect) }
   @nearer(rect, @box.gap(rect), Nearest { gap: segment.gap(rect), segment })
+}
+
+// Returns the least gap from a side to a rectangle, or `limit` if that's less. Far from a finely
+// drawn curve, thousands of sides are nearly as near as each other, and this skips them all.
+internal fn Chain.gap_up_to(self, rect: Rect, limit: F64) -> F64 {
+  claim if rect.is_in_range() and limit >= 0.0 { result == min(@nearest(rect).gap, limit) }
+
+  @nearer(rect, @box.gap(rect), Nearest { gap: limit, segment: @first_segment() }).gap
 }
 
 fn Chain.first_segment(self) -> read Segment {
@@ -122,18 +131,15 @@ fn Chain.first_segment(self) -> read Segment {
 
 // Returns the nearest side, or `best` if none is nearer than that. `box_gap` is the gap to the box.
 fn Chain.nearer(self, rect: Rect, box_gap: F64, best: Nearest) -> Nearest {
-  proved require identical(box_gap, @box.gap(rect)), identical(best.gap, best.segment.gap(rect))
+  proved require identical(box_gap, @box.gap(rect))
 
-  claim @has(result.segment) or identical(result.segment, best.segment)
-  claim identical(result.gap, result.segment.gap(rect))
-  claim if rect.is_in_range() {
+  claim identical(result, best)
+    or (@has(result.segment) and identical(result.gap, result.segment.gap(rect)))
+  claim if rect.is_in_range() and not best.gap.is_nan() {
     result.gap <= best.gap and @has_none_nearer(rect, result.gap)
   }
 
-  proof if rect.is_in_range() {
-    segment_gap_keeps_order(best.segment, rect, rect)
-    box_is_nearer(self, rect)
-  }
+  proof if rect.is_in_range() { box_is_nearer(self, rect) }
 
   if box_gap >= best.gap { return best }
 

@@ -4,6 +4,7 @@ import ./chain { Chain, rect_has_one_sign }
 import ./flat { Rect, Vec2, direction_of }
 import ./geometry { Span, check_range, max_length }
 import ./outline { Outline }
+import ./rounding { is_same }
 import ./segment { Corner, segment_gap_keeps_order }
 
 pub type Profile { loops: List<List<Corner>>, is_revolved: Bool, sides: Chain }
@@ -35,6 +36,20 @@ internal fn Profile.distance(self, point: Vec2) -> F64 {
 
   gap = @sides.nearest(Rect.at(point)).gap
   if gap > 0.0 and @sides.crosses_ray(point) { -gap } else { gap }
+}
+
+// Returns `distance`, or `floor` if that's greater, which is far quicker deep inside.
+internal fn Profile.distance_down_to(self, point: Vec2, floor: F64) -> F64 {
+  claim if not (floor > 0.0) { is_same(result, max(@distance(point), floor)) }
+
+  at = Rect.at(point)
+  is_inside = at.is_in_range() and @sides.crosses_ray(point)
+  if not is_inside or floor.is_nan() { return max(@distance(point), floor) }
+
+  proof segment_gap_keeps_order(@sides.nearest(at).segment, at, at)
+
+  // Unlike a minus sign, this gives 0 on a side, and not -0.
+  0.0 - @sides.gap_up_to(at, -floor)
 }
 
 // Returns the direction in which the distance grows from `lower` to `higher`, which may be the same

@@ -5,6 +5,9 @@ import ./geometry { length2, length3 }
 // This is `a <= b`, except that it's true if either is NaN. So the lemmas hold for any floats.
 internal spec fn at_most(a: F64, b: F64) -> Bool { not (b < a) }
 
+// This is `a == b`, except that it's true if both are NaN.
+internal spec fn is_same(a: F64, b: F64) -> Bool { a == b or (a.is_nan() and b.is_nan()) }
+
 internal proof fn sums_keep_order(a: F64, b: F64, big_a: F64, big_b: F64) {
   require at_most(a, big_a), at_most(b, big_b)
 

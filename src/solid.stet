@@ -11,7 +11,7 @@ import ./geometry {
 }
 import ./profile { Profile, profile_has_distance, profile_keeps_to_span }
 import ./rounding {
-  at_most, length2_is_number, length2_keeps_order, length3_is_number, length3_keeps_order,
+  at_most, is_same, length2_is_number, length2_keeps_order, length3_is_number, length3_keeps_order,
   sums_keep_order,
 }
 
@@ -199,7 +199,11 @@ inline fn Form.distance(self, local: Vec) -> F64 {
     :cylinder(radius, height, inset) =>
       corner2(length2(p.x, p.y) - radius + inset, p.z - height * 0.5 + inset)
     :torus(ring, tube) => length2((length2(p.x, p.y) - ring).abs(), p.z) - tube
-    :extrusion(profile, height) => corner2(profile.distance(local.xy()), p.z - height * 0.5)
+    :extrusion(profile, height) => {
+      // A wall that's further away than the cap makes no difference.
+      cap = p.z - height * 0.5
+      corner2(profile.distance_down_to(local.xy(), min(cap, 0.0)), cap)
+    }
     :revolution(profile) => profile.distance(unrevolved(local))
     :nothing => F64.infinity()
   }
@@ -291,8 +295,11 @@ fn Form.gradient(self, local: Vec, lower: Vec) -> Vec {
     :torus(ring, _) =>
       revolved(vec3(length2(p.x, p.y) - ring, 0.0, p.z).normalize_or_zero(), p) * signs
     :extrusion(profile, height) => {
+      // The wall wins a tie, so the floor is just under the cap.
+      cap = p.z - height * 0.5
+      floor = min(cap, 0.0).nextafter(-F64.infinity())
       shares =
-        corner_gradient(vec3(profile.distance(local.xy()), -F64.infinity(), p.z - height * 0.5))
+        corner_gradient(vec3(profile.distance_down_to(local.xy(), floor), -F64.infinity(), cap))
       wall = if shares.x == 0.0 { Vec2.zero() } else { profile.gradient(local.xy(), lower.xy()) }
       Vec.of(wall * shares.x, shares.z * signs.z)
     }

@@ -121,6 +121,7 @@ proof fn form_keeps_to_span(form: Form, x: Span, y: Span, z: Span, local: Vec) {
       (span, wall) = (profile.span(rect), profile.distance(local.xy()))
       prism_keeps_order(span.low, near.z, wall, p.z, height)
       prism_keeps_order(wall, p.z, span.high, far.z, height)
+      far_wall_makes_no_difference(profile, height, local)
     }
     :revolution(profile) => {
       length2_keeps_order(near.x, near.y, p.x, p.y)
@@ -130,6 +131,28 @@ proof fn form_keeps_to_span(form: Form, x: Span, y: Span, z: Span, local: Vec) {
     }
     :nothing => {}
   }
+}
+
+// An extrusion has the distance that a full search for its nearest wall would give.
+proof fn far_wall_makes_no_difference(profile: Frozen<Profile>, height: F64, local: Vec) {
+  spec cap = local.z.abs() - height * 0.5
+
+  claim is_same(
+    Form.extrusion(profile, height).distance(local),
+    corner2(profile.distance(local.xy()), cap),
+  )
+
+  floor_keeps_corner(
+    profile.distance(local.xy()),
+    profile.distance_down_to(local.xy(), min(cap, 0.0)),
+    cap,
+  )
+}
+
+proof fn floor_keeps_corner(wall: F64, raised: F64, cap: F64) {
+  require is_same(raised, max(wall, min(cap, 0.0)))
+
+  claim is_same(corner2(raised, cap), corner2(wall, cap))
 }
 
 proof fn torus_keeps_to_span(ring: F64, tube: F64, near: Vec, local: Vec, far: Vec) {
