@@ -1,7 +1,13 @@
-import sdfmesh { OutOfRange, Shape, box, cylinder, extrude, mesh, sphere, vec }
-import ./drawings { drawn }
-import ./generated { cube }
-import ./measuring { volume }
+import random { Rng }
+import sdfmesh {
+  OutOfRange, Shape, Vec, box, cylinder, extrude, mesh, mesh_clipped, revolve, sphere, torus, vec,
+}
+import ./drawings { drawn, rectangle }
+import ./generated { any_point, cube }
+import ./measuring { edge_of, volume }
+
+const east = vec(1.0, 0.0, 0.0)
+const up = vec(0.0, 0.0, 1.0)
 
 // Returns what's left of a ball of radius 1, or none if that's refused for a bad number.
 fn volume_left(cutter: Shape) -> F64? {
@@ -33,4 +39,75 @@ test "a cutter whose surface is lost to rounding is refused" {
 test "a vast slab and a long drill work" {
   expect leaves(box(vec(1e30, 1e30, 4.0)).moved(vec(0.0, 0.0, -2.0)), 2.094)
   expect leaves(cylinder(0.5, 1e30), 2.721)
+}
+
+// Near the origin, each of these is just what's below z = 0.
+fn any_half_space(edit rng: Rng, size: F64) -> Shape {
+  (down, sides) = (up * -size, vec(size, size, size))
+  wedge = drawn([(-size, -size), (size, -size), (size, size)])
+  match rng.below(13) {
+    0 => box(sides * 2.0).moved(down)
+    1 => sphere(1.0).moved(-up).scaled(size)
+    2 => cylinder(3.0, size * 2.0).moved(down)
+    3 => cylinder(size, 6.0).rotated(east, 90.0).moved(down)
+    4 => torus(size * 2.0, size).moved(down + east * size * 2.0)
+    5 => extrude([rectangle(-3.0, -3.0, 3.0, 3.0)], size * 2.0).moved(down)
+    6 => extrude([wedge], 6.0).rotated(up, -45.0).rotated(east, 90.0)
+    7 => revolve([rectangle(0.0, 0.0, size, size)]).moved(down)
+    8 => sphere(1e-9).moved(down).grown(size)
+    9 => box(sides * 4.0).grown(-size).moved(down)
+    10 => box(sides * 4.0).shell(size).moved(-down)
+    11 => sphere(size * 2.0).shell(size).moved(-down)
+    else => cube_below(8.0).union(cube_below(4.0)).grown(size).grown(-size)
+  }
+}
+
+// Returns the cells that the surface crosses, when a ball is cut.
+fn cells_left(cutter: Shape) -> List<sdfmesh.Index> {
+  part = sphere(1.0).difference(cutter)
+  mesh_clipped(part, cube(1.37), 0.25).vertices.map(vertex => vertex.cell)
+}
+
+test "a cutter of any size, made in any way, gives the right mesh or a refusal" (seed: u32) {
+  set_time_limit(120s)
+  var rng = random.new(seed)
+  (size, scale) = (10.0.pow(6.0 + 16.0 * rng.float()), 10.0.powi(rng.between(-15, 6)))
+  (axis, angle) =
+    (any_point(edit rng, 1.0), if rng.chance(0.5) { 0.0 } else { rng.float() * 360.0 })
+  half = sphere(1.0).difference(any_half_space(edit rng, size)).rotated(axis, angle).scaled(scale)
+  part = mesh_clipped(half, cube(1.37 * scale), 0.25 * scale) catch OutOfRange(_) {
+    expect size > 1e11
+    return
+  }
+
+  // The right surface crosses each quad's edge, to a hundredth of a cell, and none of it is
+  // missing.
+  right = sphere(1.0).difference(cube_below(4.0)).rotated(axis, angle)
+  for quad in part.quads {
+    (inside, outside) = edge_of(part, quad)
+    expect right.distance(inside / scale) < 0.0025 and right.distance(outside / scale) > -0.0025
+  }
+
+  expect (volume(part) / scale.powi(3)).is_near(volume(mesh(right, cube(1.37), 0.25)), 0.01)
+}
+
+test "so does a long drill that's slid along itself, and it's only refused if it was tilted" (
+  seed: u32,
+) {
+  set_time_limit(120s)
+  var rng = random.new(seed)
+  (slide, first) =
+    (10.0.pow(29.0 * rng.float()), if rng.chance(0.5) { 0.0 } else { rng.float() * 90.0 })
+  (drill, north) = (cylinder(0.5, 1e30).rotated(up, rng.float() * 360.0), vec(0.0, 1.0, 0.0))
+  cutter = each(
+    drill.moved(up * slide).rotated(east, first).rotated(east, 90.0 - first),
+    drill.rotated(east, first).rotated(east, 90.0 - first).moved(north * slide),
+  )
+
+  cells = cells_left(cutter) catch OutOfRange(_) {
+    expect first != 0.0 and slide > 1e12
+    return
+  }
+
+  expect cells == cells_left(cylinder(0.5, 4.0).rotated(east, 90.0))
 }
