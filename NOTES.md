@@ -22,6 +22,7 @@ None.
 12. If no point has to move, the tolerance changes neither the distances nor the mesh.
 13. Growing, shrinking and shelling act on the shape that the last step left, apart from the
     estimates that README.md lists.
+14. However large a cutter is, I get the right mesh or a refusal.
 
 ## Other rules that a user would notice
 - A point whose distance is exactly 0 is outside.
@@ -34,6 +35,13 @@ None.
   1,000 cells wide whose top is cut away by one of the same radius, and a lens that's 2 cells thick
   and is the difference of two spheres 2,000 cells wide. More than 2^48 cells out, the grid isn't
   used, and any part that may be there is reported, however thin it is.
+- For the rule on vast surfaces, one counts as in the region if it's within 1e-13 of its length of
+  it, even where it cuts nothing. If no side is cut, so does one that may pass through the shape up
+  to 1e12 cells outside. `mesh` reports a cut side before a vast surface.
+- How far a solid has been moved along its tilted axes is a length that places its tilted faces. So
+  a long drill may be slid any distance along itself, unless it's ever been tilted.
+- Moves are added up as they're made, and so is a lone solid's growth. A small one is lost to
+  rounding if a vast one follows it, even if that's then undone.
 - The region is kept as it was given, so the last cell on each axis may be narrower. If the region
   leaves over less than 0.001 of a cell, that goes to the last whole cell.
 - A vertex's cell wins over a sharp edge. A tilted edge or corner that pokes through a cell without

@@ -87,6 +87,8 @@ fn revolve_exactly(drawing: Outline) -> Shape {
 }
 
 // Returns the closed mesh of a shape, or fails with CutOff if the shape doesn't fit in the region.
+// A surface that's too vast to place within a cell fails with OutOfRange, here and in
+// `mesh_clipped`.
 pub fn mesh(subject: Shape, region: Region, cell_size: F64) -> Mesh fails OutOfRange | CutOff {
   claim if succeeds { identical(result.grid, Grid(region, cell_size)) }
   claim if succeeds { rules.has_right_quads(result, subject) }
@@ -104,6 +106,7 @@ pub fn mesh(subject: Shape, region: Region, cell_size: F64) -> Mesh fails OutOfR
   sides = cutoff.cut_sides(subject, cells)
   if not sides.is_empty() { fail CutOff { sides } }
 
+  shape.check_precision(subject, region, cell_size, is_cut: false)
   contour.contour(subject, cells, [], true)
 }
 
@@ -119,5 +122,7 @@ pub fn mesh_clipped(subject: Shape, region: Region, cell_size: F64, skip_empty: 
   claim if succeeds { cutoff.are_all_cuts(result.cut_sides, subject, result.grid) }
 
   cells = Grid(region, cell_size)
-  contour.contour(subject, cells, cutoff.cut_sides(subject, cells), skip_empty)
+  sides = cutoff.cut_sides(subject, cells)
+  shape.check_precision(subject, region, cell_size, is_cut: not sides.is_empty())
+  contour.contour(subject, cells, sides, skip_empty)
 }

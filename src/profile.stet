@@ -5,7 +5,7 @@ import ./flat { Rect, Vec2, direction_of }
 import ./geometry { Span, check_range, max_length }
 import ./outline { Outline }
 import ./rounding { is_same }
-import ./segment { Corner, segment_gap_keeps_order }
+import ./segment { Corner, Segment, segment_gap_keeps_order }
 
 pub type Profile { loops: List<List<Corner>>, is_revolved: Bool, sides: Chain }
   claim @sides.is_closed()
@@ -98,6 +98,20 @@ internal fn Profile.span(self, rect: Rect) -> Span {
   } else {
     Span { low: near, high: far }
   }
+}
+
+// Returns the most blur of any side that may be within `margin` of a rectangle, once the outline
+// has been moved as far as `shift` along each axis.
+internal fn Profile.blur(self, rect: Rect, shift: Vec2, margin: F64) -> F64 {
+  var most = 0.0
+  for corners in @loops {
+    for i, corner in corners {
+      side = Segment(corner, corners[(i + 1) % corners.size], @is_revolved)
+      most = max(most, side.blur(rect, shift, margin))
+    }
+  }
+
+  most
 }
 
 internal proof fn profile_has_distance(profile: Profile, point: Vec2) {

@@ -1,14 +1,14 @@
 // A shape is an expression that gives each point's distance to a surface, negative inside.
 
-part growing, sampling, bounding, shape_proofs, tree_proofs, pruning_proofs
+part growing, sampling, bounding, precision, shape_proofs, tree_proofs, pruning_proofs
 
 import extra/space { Mat3 }
 import ./geometry {
-  OutOfRange, Points, Region, Span, Vec, check_length, check_point, check_range, length2,
+  OutOfRange, Points, Region, Span, Vec, blur_of, check_length, check_point, check_range, length2,
   is_in_range, is_length, is_usable, max_length,
 }
 import ./rounding { at_most, length2_keeps_order }
-import ./solid { Form, Solid, solid_has_distance, solid_keeps_to_span }
+import ./solid { Form, Level, Solid, solid_has_distance, solid_keeps_to_span }
 
 // The expression is a flat list in postfix order, and its value is that of the last step. Nothing
 // recurses over it, so a shape can be built from any number of parts.

@@ -1,13 +1,13 @@
 // The solids that shapes are made from, each with its distance.
 
-part solid_proofs
+part solid_blur, solid_proofs
 
 import vectors { vec2, vec3 }
 import extra/space { Mat3 }
 import ./flat { Rect, Vec2 }
 import ./geometry {
-  Points, Region, Span, Vec, check_length, check_point, check_range, is_in_range, is_length,
-  is_within, length2, length3, max_length,
+  Points, Region, Span, Vec, blur_of, check_length, check_point, check_range, is_in_range,
+  is_length, is_within, length2, length3, max_length,
 }
 import ./profile { Profile, profile_has_distance, profile_keeps_to_span }
 import ./rounding {
@@ -30,13 +30,15 @@ pub type Form =
   | nothing
 
 // A form that has been placed in the world. `axes` has the directions of its own x, y and z. It
-// `is_resized` once it's been scaled or grown.
+// `is_resized` once it's been scaled or grown. An axis `was_tilted` if a turn has ever left it
+// along none of the world's.
 internal data Solid {
   form: Form,
   center: Vec,
   axes: Mat3<F64>,
   material: Int = 0,
   is_resized: Bool = false,
+  was_tilted: [Bool; 3] = [false; 3],
 }
   // The axes have a length of 1, apart from what rounding has added over many rotations.
   where is_short(axes.x), is_short(axes.y), is_short(axes.z)
@@ -112,7 +114,13 @@ internal fn Form.inset_by(self, amount: F64) -> Form {
 }
 
 internal fn Solid.rotated(self, rotation: Mat3<F64>) -> Solid {
-  Solid { ..self, center: rotation.apply(@center), axes: rotation.times(@axes) }
+  axes = rotation.times(@axes)
+  var was_tilted = @was_tilted
+  for i, axis in [axes.x, axes.y, axes.z] {
+    if [axis.x, axis.y, axis.z].count(part => part != 0.0) > 1 { was_tilted[i] = true }
+  }
+
+  Solid { ..self, center: rotation.apply(@center), axes, was_tilted }
 }
 
 internal fn Solid.scaled(self, factor: F64) -> Solid {

@@ -1,6 +1,7 @@
 import random { Rng }
 import sdfmesh {
-  OutOfRange, Shape, Vec, box, cylinder, extrude, mesh, mesh_clipped, revolve, sphere, torus, vec,
+  CutOff, OutOfRange, Shape, Vec, box, cylinder, extrude, mesh, mesh_clipped, revolve, sphere,
+  torus, vec,
 }
 import ./drawings { drawn, rectangle }
 import ./generated { any_point, cube }
@@ -39,6 +40,46 @@ test "a cutter whose surface is lost to rounding is refused" {
 test "a vast slab and a long drill work" {
   expect leaves(box(vec(1e30, 1e30, 4.0)).moved(vec(0.0, 0.0, -2.0)), 2.094)
   expect leaves(cylinder(0.5, 1e30), 2.721)
+}
+
+test "so do ones that are drawn, spun, slid or rounded" {
+  slab = each(
+    extrude([rectangle(-1e30, -1e30, 1e30, 0.0)], 1e30).rotated(east, 90.0),
+    revolve([rectangle(0.0, -1e30, 1e30, 0.0)]),
+    box(vec(1e30, 1e30, 4.0)).moved(vec(1e29, 0.0, -2.0)).rotated(up, 30.0),
+    cylinder(1e30, 4.0).grown(-1.0).grown(1.0).moved(up * -2.0),
+  )
+
+  expect leaves(slab, 2.094)
+  expect leaves(revolve([rectangle(0.0, -1e30, 0.5, 1e30)], tolerance: 0.0), 2.721)
+}
+
+test "a vast cutter that's well clear of the region takes nothing, or all of it" {
+  expect leaves(cube_below(1e17).moved(up * -1e6), 4.189)
+  expect leaves(each(cube_below(1e17).moved(up * 1e6), sphere(1.0).grown(1e20)), 0.0)
+}
+
+test "the refusal gives the least cell size that would do" {
+  half = sphere(1.0).difference(cube_below(5e12))
+  expect mesh(half, cube(1.52), 0.25) succeeds
+  expect mesh(half, cube(1.52), 0.24) fails OutOfRange(refusal) and refusal.low == 0.25
+}
+
+test "a vast blend is refused where it meets the shape" {
+  blended = sphere(1.0).difference(sphere(1.0).moved(east * 1e17), blend: 1e17)
+  expect mesh_clipped(blended, cube(1.52), 0.25) fails OutOfRange { .. }
+}
+
+test "a far-off part is reported as cut, however vast it is" {
+  both = sphere(1.0).union(sphere(each(1.0, 1e17, 9e28)).moved(east * 1e29))
+  expect mesh(both, cube(1.52), 0.25) fails CutOff { .. }
+  expect mesh_clipped(both, cube(1.52), 0.25).cut_sides.has(:high_x)
+}
+
+test "a vast cutter can't hide a part that's outside the region" {
+  both = sphere(1.0).union(sphere(1.0).moved(up * (2.0 - 1e6)))
+  cut = both.difference(cube_below(1e17).moved(up * -1e6))
+  expect mesh(cut, cube(1.52), 0.25) fails OutOfRange { .. }
 }
 
 // Near the origin, each of these is just what's below z = 0.
