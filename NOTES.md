@@ -67,8 +67,8 @@ None.
   first. Failures still count it. Side i goes from point i to the next, so the side that leaves a
   repeated point has the number of the last repeat.
 - An outline is refused if it has no loops, if a loop has fewer than three different points, or if
-  two sides cross, overlap or touch, apart from neighbors at their shared corner. A gap or a
-  crossing under 1e-12 of the largest coordinate may get either answer.
+  two sides cross, overlap or touch, apart from neighbors at their shared corner and what rule 10
+  allows. A gap or a crossing under 1e-12 of the largest coordinate may get either answer.
 - An outline's coordinates and an extrusion's height have the usual limits, also after scaling. A
   revolved outline can't have a point that's further over the axis than its tolerance.
 - A revolved outline's loops and sides are judged after its points are put on the axis. So the

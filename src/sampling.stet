@@ -6,8 +6,8 @@ part of shape
 internal data Sample { distance: F64, gradient: Vec, material: Int }
 
 // Returns the distance from a point to the surface, which is negative inside. It's exact for a
-// solid, except inside a torus with no hole. There, and for a combination, it's 0 on the surface
-// and has the right sign, but is an estimate. It's infinite for a solid that was shrunk to nothing.
+// solid. For a combination, and the other shapes that README.md lists, it's 0 on the surface and
+// has the right sign, but is an estimate. It's infinite for a solid that was shrunk to nothing.
 pub fn Shape.distance(self, point: Vec) -> F64 {
   claim identical(result, @value(point))
 

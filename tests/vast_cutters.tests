@@ -22,7 +22,7 @@ fn leaves(cutter: Shape, expected: F64) -> Bool {
 
 fn cube_below(size: F64) -> Shape { box(vec(size, size, size)).moved(vec(0.0, 0.0, -size / 2.0)) }
 
-test "a large cube halves a ball" { expect leaves(cube_below(each(1e3, 1e9)), 2.094) }
+test "a large cube halves a ball" { expect leaves(cube_below(each(1e3, 1e9, 1e12)), 2.094) }
 
 test "a cutter whose surface is lost to rounding is refused" {
   cutter = each(
