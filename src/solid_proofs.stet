@@ -189,17 +189,12 @@ proof fn convex_form_keeps_order(form: Form, near: Vec, far: Vec) {
   }
 
   if form is :box(size, inset) {
-    face_keeps_order(p.x, q.x, size.x * 0.5, inset)
-    face_keeps_order(p.y, q.y, size.y * 0.5, inset)
-    face_keeps_order(p.z, q.z, size.z * 0.5, inset)
     corner3_keeps_order(box_faces(p, size, inset), box_faces(q, size, inset))
   }
 
   if form is :cylinder(radius, height, inset) {
     (out, big_out) = (length2(p.x, p.y), length2(q.x, q.y))
     length2_keeps_order(p.x, p.y, q.x, q.y)
-    face_keeps_order(out, big_out, radius, inset)
-    face_keeps_order(p.z, q.z, height * 0.5, inset)
     corner2_keeps_order(
       out - radius + inset,
       p.z - height * 0.5 + inset,
@@ -207,12 +202,6 @@ proof fn convex_form_keeps_order(form: Form, near: Vec, far: Vec) {
       q.z - height * 0.5 + inset,
     )
   }
-}
-
-proof fn face_keeps_order(a: F64, big_a: F64, half: F64, inset: F64) {
-  require at_most(a, big_a)
-
-  claim at_most(a - half + inset, big_a - half + inset)
 }
 
 proof fn differences_keep_order(a: F64, big_a: F64, b: F64) {
