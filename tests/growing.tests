@@ -1,4 +1,5 @@
-import sdfmesh { Shape, box, cylinder, mesh, mesh_clipped, sphere, torus, vec }
+import sdfmesh { OutOfRange, Shape, box, cylinder, extrude, mesh, mesh_clipped, sphere, torus, vec }
+import ./drawings { rectangle }
 import ./generated { cube }
 import ./measuring { volume }
 
@@ -33,6 +34,16 @@ test "so is a cylinder, which is a capsule if it's shrunk by its whole radius" {
 test "a solid that's shrunk to nothing doesn't come back" {
   gone = each(box(vec(2.0, 2.0, 0.5)), torus(1.0, 0.25)).grown(-0.5)
   nothing = mesh_clipped(gone.grown(each(0.5, 5.0, 1e30)), cube(2.0), 0.05)
+  expect nothing.quads.is_empty() and nothing.cut_sides.is_empty()
+}
+
+test "a solid that's gone stays gone through each later call" {
+  east = vec(1.0, 0.0, 0.0)
+  placed = sphere(1.0).grown(-1.1).moved(east * 9.0).rotated(vec(1.0, 2.0, 3.0), 30.0).scaled(2.0)
+  gone = placed.repeated(3, east).shell(0.1).grown(5.0)
+  expect gone.distance(origin) == F64.infinity()
+
+  nothing = mesh(gone, cube(1.52), 0.05)
   expect nothing.quads.is_empty() and nothing.cut_sides.is_empty()
 }
 
@@ -73,6 +84,29 @@ test "a solid that's gone adds nothing to a combination, and cuts nothing from i
 test "a combination goes by estimates, so it isn't rounded" {
   both = box(corner * 2.0).union(sphere(0.5))
   expect both.grown(-0.5).grown(0.5).distance(corner) == 0.0
+}
+
+test "a hollow solid, an outline and a torus with no hole go by estimates" {
+  hollow = sphere(1.0).shell(0.2).grown(-0.5).grown(0.5)
+  expect hollow.distance(vec(0.9, 0.0, 0.0)).is_near(-0.1, 1e-12)
+
+  square = extrude([rectangle(-1.0, -1.0, 1.0, 1.0)], 2.0).grown(-0.5).grown(0.5)
+  expect square.distance(corner).is_near(0.0, 1e-12)
+  expect torus(1.0, 2.0).grown(-1.2).distance(origin).is_near(0.2, 1e-12)
+}
+
+test "a shell has a wall across it where two parts barely overlap" {
+  (brick, offset) = (box(corner * 2.0), vec(0.9, 0.0, 0.0))
+  hollow = brick.moved(-offset).union(brick.moved(offset)).shell(0.2)
+  expect hollow.distance(origin).is_near(-0.1, 1e-12)
+  expect hollow.distance(offset).is_near(0.8, 1e-12)
+}
+
+test "if scaling takes a plain solid and a grown one out of range, the grown one is named" {
+  grown =
+    each(sphere(3.0).grown(1.0), sphere(3.0).grown(0.0), sphere(3.0).grown(-1.0).moved(corner))
+  both = each(sphere(2.0).union(grown), grown.union(sphere(2.0)))
+  expect both.scaled(1e30) fails OutOfRange(refusal) and refusal.value == 3.0 * 1e30
 }
 
 test "the limit on growing is for each amount, and not for their sum" {

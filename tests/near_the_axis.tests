@@ -78,6 +78,17 @@ test "sides that cross as they were drawn are refused, even if moving a point pa
   )
 }
 
+test "a fault that's left after points move is named before one that's only in the drawing" {
+  outer = drawn([(0.009, 0.0), (3.0, 0.0), (3.0, 4.0)])
+  inner = drawn([(1.502, 2.0), (2.5, 1.0), (2.5, 2.0)])
+  speck = drawn([(0.001, 5.0), (0.005, 5.0), (0.001, 6.0)])
+  expect revolve([outer, inner, speck], tolerance: 0.01) fails BadOutline.too_few_points(2)
+  expect revolve([outer, inner, speck], tolerance: 0.0) fails BadOutline.sides_meet(
+    Place { loop_index: 0, index: 2 },
+    Place { loop_index: 1, index: 0 },
+  )
+}
+
 test "sides that only meet within the tolerance are mended" {
   points = drawn([(-0.004, 0.0), (3.0, 0.0), (0.0, 4.0), (each(0.004, 0.01), 0.0)])
   expect revolve([points], tolerance: 0.01).distance(vec(0.0, 0.0, 2.0)).is_near(-1.2, 1e-12)

@@ -82,6 +82,42 @@ test "a vast cutter can't hide a part that's outside the region" {
   expect mesh(cut, cube(1.52), 0.25) fails OutOfRange { .. }
 }
 
+fn halved_by_shrinking(size: F64) -> Shape {
+  sphere(3e6).difference(cube_below(size).moved(up * -1e6)).grown(-1e6).intersection(sphere(1.0))
+}
+
+test "a vast cutter is judged where a later shrinking puts its surface" {
+  (large, vast) = (halved_by_shrinking(1e9), halved_by_shrinking(1e17))
+  expect volume(mesh(large, cube(1.52), 0.05)).is_near(2.094, 0.005 * 2.094)
+  expect mesh(vast, cube(1.52), 0.05) fails OutOfRange { .. }
+}
+
+fn shrunk_cylinder(size: F64) -> Shape {
+  cylinder(2.0 * size, 10.0 * size).grown(-size).moved(east * size)
+}
+
+test "a vast cylinder is judged where shrinking has put its wall" {
+  expect leaves(shrunk_cylinder(1e9), 2.094)
+  expect volume_left(shrunk_cylinder(1e17)) is none
+}
+
+fn shrunk_square(size: F64) -> Shape {
+  extrude([rectangle(-size, -size, size, size)], 1e7).moved(east * (size - 1e6)).grown(-1e6)
+}
+
+test "a vast outline is judged where shrinking has put its sides" {
+  expect leaves(shrunk_square(1e9), 2.094)
+  expect volume_left(shrunk_square(1e17)) is none
+}
+
+test "a vast surface outside the region doesn't count if the shape is cut off anyway" {
+  rod = cylinder(0.5, 4e6).difference(cube_below(1e17).moved(up * -1e6))
+  clipped = mesh_clipped(rod, cube(1.52), 0.05)
+  expect clipped == mesh_clipped(cylinder(0.5, 9.0), cube(1.52), 0.05)
+  expect clipped.cut_sides == [:low_z, :high_z]
+  expect mesh(rod, cube(1.52), 0.05) fails CutOff { sides: [:low_z, :high_z] }
+}
+
 // Near the origin, each of these is just what's below z = 0.
 fn any_half_space(edit rng: Rng, size: F64) -> Shape {
   (down, sides) = (up * -size, vec(size, size, size))
