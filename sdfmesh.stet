@@ -41,11 +41,11 @@ pub fn vec2(x: F64, y: F64) -> Vec2 { vectors.vec2(x, y) }
 pub fn sphere(radius: F64) -> Shape fails OutOfRange { shape.of_form(:sphere(radius)) }
 
 // `size` is the whole length of the box along each axis.
-pub fn box(size: Vec) -> Shape fails OutOfRange { shape.of_form(:box(size, 0.0)) }
+pub fn box(size: Vec) -> Shape fails OutOfRange { shape.of_form(:box(size)) }
 
 // The cylinder stands along the z axis.
 pub fn cylinder(radius: F64, height: F64) -> Shape fails OutOfRange {
-  shape.of_form(:cylinder(radius, height, 0.0))
+  shape.of_form(:cylinder(radius, height))
 }
 
 // The torus circles the z axis, and `ring_radius` reaches to the middle of its tube.

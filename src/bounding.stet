@@ -61,6 +61,7 @@ data Extent { region: Region, is_inverted: Bool = false }
 internal fn Shape.reach(self) -> Region {
   var extents = List<Extent>(), margin = 0.0
   for at, step in @steps {
+    if step is :solid(solid) { margin += max(solid.growth.outset, 0.0) }
     if step is :grow(amount) { margin += max(amount, 0.0) }
     if step is :join(join) { margin += join.blend }
     extents.push(match step {

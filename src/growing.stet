@@ -1,7 +1,9 @@
 // Grows, shrinks and hollows out shapes.
 //
 // Adding to a distance moves the surface inward, but leaves too short a distance to its sharp
-// edges. So a lone solid is made smaller instead, and the next step starts from true distances.
+// edges. So a lone sphere, box, cylinder or torus keeps its own `Growth`, and the next call starts
+// from true distances. Any other shape gets a step that works on its distance, which is an
+// estimate.
 
 part of shape
 
@@ -9,7 +11,7 @@ part of shape
 pub fn Shape.grown(take self, amount: F64) -> Shape fails OutOfRange {
   Step.grow(amount).check()
   match @lone_solid() {
-    some(lone) if lone.growth + amount <= max_length => lone.grown(amount)
+    some(lone) if lone.outset_after(amount) <= max_length => lone.grown(amount)
     else => @then(:grow(amount))
   }
 }
@@ -24,35 +26,32 @@ pub fn Shape.shell(take self, thickness: F64) -> Shape fails OutOfRange {
   }
 }
 
-// A sphere, box, cylinder or torus that's been grown by `growth`. The middle of the solid itself is
-// `depth` inside it.
-data LoneSolid { solid: Solid, depth: F64, growth: F64 }
+// A solid that's a whole shape. Leaving out its outset, its middle is `depth` inside it.
+data LoneSolid { solid: Solid, depth: F64 }
 
 fn Shape.lone_solid(self) -> LoneSolid? {
-  match @steps {
-    [:solid(solid)] => LoneSolid { solid, depth: try solid.form.depth(), growth: 0.0 }
-    [:solid(solid), :grow(growth)] => LoneSolid { solid, depth: try solid.form.depth(), growth }
-    else => none
-  }
+  [:solid(solid)] = @steps else return none
+  LoneSolid { solid, depth: (try solid.form.depth()) - solid.growth.inset }
 }
 
 fn LoneSolid.grown(self, amount: F64) -> Shape {
   if @depth_after(amount) < -@slack() { return of_form(:nothing) }
 
   // What's within the slack of having no depth has just none.
-  growth = max(@growth + amount, -@depth)
-  solid = Solid { ..@solid, is_resized: true }
-  if @is_sharp_after(amount) {
-    checked([:solid(Solid { ..solid, form: solid.form.inset_by(-growth) })])
-  } else {
-    checked([:solid(solid)]).then(:grow(growth))
-  }
+  (inset, outset) = (@solid.growth.inset, max(@outset_after(amount), -@depth))
+  is_sharp = @is_sharp_after(amount)
+  growth = if is_sharp { Growth { inset: inset - outset } } else { Growth { inset, outset } }
+  checked([:solid(Solid { ..@solid, growth, is_resized: true })], outsets: Int(not is_sharp))
 }
 
-fn LoneSolid.depth_after(self, amount: F64) -> F64 { @depth + (@growth + amount) }
+fn LoneSolid.outset_after(self, amount: F64) -> F64 { @solid.growth.outset + amount }
 
+fn LoneSolid.depth_after(self, amount: F64) -> F64 { @depth + @outset_after(amount) }
+
+// Whether the amount takes away all of the rounding and more, so that the faces have to move in.
 fn LoneSolid.is_sharp_after(self, amount: F64) -> Bool {
-  @solid.form.inset() is not none and @growth + amount < 0.0
+  has_edges = @solid.form is :box(_) | :cylinder(_, _)
+  has_edges and @outset_after(amount) < 0.0
 }
 
 // Returns how far rounding in earlier steps may have changed the depth. That mustn't be what makes
@@ -60,5 +59,5 @@ fn LoneSolid.is_sharp_after(self, amount: F64) -> Bool {
 fn LoneSolid.slack(self) -> F64 {
   if not @solid.is_resized { return 0.0 }
 
-  1e-14 * (@depth + (@solid.form.inset() else 0.0) + @growth.abs())
+  1e-14 * (@depth + @solid.growth.inset + @solid.growth.outset.abs())
 }

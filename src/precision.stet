@@ -32,13 +32,12 @@ fn Shape.levels(self) -> List<Level> {
   for at, step in reverse @steps {
     Level { low, high, blur } = levels[at]
     level = match step {
-      :solid(_) => continue
-      :invert => Level { low: -high, high: -low, blur }
-      :grow(amount) => Level {
-        low: low + amount,
-        high: high + amount,
-        blur: max(blur, blur_of(amount)),
+      :solid(solid) => {
+        levels[at] = before_growing(levels[at], solid.growth.outset)
+        continue
       }
+      :invert => Level { low: -high, high: -low, blur }
+      :grow(amount) => before_growing(levels[at], amount)
       :hollow(thickness) => Level {
         low: min(low, -thickness - high),
         high: max(high, -thickness - low),
@@ -57,4 +56,12 @@ fn Shape.levels(self) -> List<Level> {
   }
 
   levels
+}
+
+fn before_growing(level: Level, amount: F64) -> Level {
+  Level {
+    low: level.low + amount,
+    high: level.high + amount,
+    blur: max(level.blur, blur_of(amount)),
+  }
 }

@@ -8,15 +8,16 @@ import ./geometry {
   is_in_range, is_length, is_usable, max_length,
 }
 import ./rounding { at_most, length2_keeps_order }
-import ./solid { Form, Level, Solid, solid_has_distance, solid_keeps_to_span }
+import ./solid { Form, Growth, Level, Solid, solid_has_distance, solid_keeps_to_span }
 
 // The expression is a flat list in postfix order, and its value is that of the last step. Nothing
-// recurses over it, so a shape can be built from any number of parts.
-pub type Shape { steps: List<Step> }
+// recurses over it, so a shape can be built from any number of parts. `outsets` counts the
+// solids that were last grown by their outset, which is only needed for `weight`.
+pub type Shape { steps: List<Step>, outsets: Int = 0 }
   claim is_tree(@steps) and are_valid(@steps)
 
 // A step that isn't a solid works on the step just before it. A join has a second operand, which is
-// `back` steps before it.
+// `back` steps before it. `grow` and `hollow` go by estimates, and growing.stet says when.
 type Step = solid(Solid) | invert | grow(F64) | hollow(F64) | join(Join)
 
 // A union whose crease is filled by a fillet of radius `blend`. Intersections and differences are
@@ -26,11 +27,11 @@ data Join { blend: F64, back: Size, is_swapped: Bool }
 
 pub fn of_form(form: Form) -> Shape { checked([:solid(Solid(form))]) }
 
-fn checked(take steps: List<Step>) -> Shape {
+fn checked(take steps: List<Step>, outsets: Int = 0) -> Shape {
   proved require is_tree(steps)
 
   for step in steps { step.check() }
-  Shape { steps }
+  Shape { steps, outsets }
 }
 
 spec fn are_valid(steps: [Step]) -> Bool {
@@ -124,13 +125,17 @@ pub fn Shape.union(take self, take other: Shape, blend: F64 = 0.0) -> Shape fail
     }
   }
 
-  // The shorter list is the one that's copied, so parts can be added from either side.
-  if other.steps.size <= @steps.size { return @joined_to(other, blend, false) }
+  // The lighter shape is the one that's moved, so parts can be added from either side.
+  if other.weight() <= @weight() { return @joined_to(other, blend, false) }
 
   other.joined_to(self, blend, true)
 }
 
-fn Shape.joined_to(take self, other: Shape, blend: F64, is_swapped: Bool) -> Shape {
+// The heavier operand of a join comes first in the list. A caller can tell, since a refusal names
+// the first solid that's out of range. An outset weighs as much as a `grow` step.
+fn Shape.weight(self) -> Int { @steps.size + @outsets }
+
+fn Shape.joined_to(take self, take other: Shape, blend: F64, is_swapped: Bool) -> Shape {
   claim if succeeds {
     every point: Vec {
       identical(result.value(point), joined(@value(point), other.value(point), blend))
@@ -140,9 +145,11 @@ fn Shape.joined_to(take self, other: Shape, blend: F64, is_swapped: Bool) -> Sha
   join = Step.join(Join { blend, back: other.steps.size + 1, is_swapped })
   join.check()
   spec first = @steps
-  @steps.extend(other.steps)
+  spec second = other.steps
+  @outsets += other.outsets
+  @steps.append(take other.steps)
   @steps.push(join)
-  proof copy_is_subtree(other.steps, @steps, 0, other.steps.size - 1, first.size)
+  proof copy_is_subtree(second, @steps, 0, second.size - 1, first.size)
   self
 }
 
@@ -169,12 +176,15 @@ pub fn Shape.difference(take self, take other: Shape, blend: F64 = 0.0) -> Shape
 
 // Gives the whole shape one material, in place of any that its parts had.
 pub fn Shape.with_material(take self, material: Int) -> Shape {
-  Shape { steps: map_solids(take @steps, solid => Solid { ..solid, material }) }
+  Shape { steps: map_solids(take @steps, solid => Solid { ..solid, material }), outsets: @outsets }
 }
 
 pub fn Shape.moved(take self, offset: Vec) -> Shape fails OutOfRange {
   check_point("a coordinate of an offset", offset)
-  checked(map_solids(take @steps, solid => Solid { ..solid, center: solid.center + offset }))
+  checked(
+    map_solids(take @steps, solid => Solid { ..solid, center: solid.center + offset }),
+    @outsets,
+  )
 }
 
 // Rotates the shape about a line through the origin, counterclockwise as seen from the tip of
@@ -183,7 +193,7 @@ pub fn Shape.rotated(take self, axis: Vec, degrees: F64) -> Shape fails OutOfRan
   check_length("the length of an axis", axis.length())
   check_range("an angle", degrees, -max_degrees, max_degrees)
   rotation = rotation_about(axis, degrees)
-  checked(map_solids(take @steps, solid => solid.rotated(rotation)))
+  checked(map_solids(take @steps, solid => solid.rotated(rotation)), @outsets)
 }
 
 fn rotation_about(axis: Vec, degrees: F64) -> Mat3<F64> {
@@ -205,7 +215,7 @@ pub fn Shape.scaled(self, factor: F64) -> Shape fails OutOfRange {
   check_length("a scale factor", factor)
   steps = @steps.map(step => step.scaled(factor))
   proof links_make_subtree(@steps, steps, 0, steps.size - 1, 0)
-  checked(steps)
+  checked(steps, @outsets)
 }
 
 fn Step.scaled(self, factor: F64) -> Step {

@@ -17,27 +17,35 @@ import ./rounding {
 
 // A cylinder has a radius and a height, and a torus has the radii of its ring and of its tube. An
 // extrusion has a height. Copies of a solid share its profile, which may be large.
-//
-// The last number of a box or a cylinder is its inset, which is how far shrinking has moved each
-// face in. That may leave it with no thickness, and shrinking it any further leaves `nothing`.
+// `nothing` is what's left of a solid that was shrunk past its middle.
 pub type Form =
   | sphere(F64)
-  | box(Vec, F64)
-  | cylinder(F64, F64, F64)
+  | box(Vec)
+  | cylinder(F64, F64)
   | torus(F64, F64)
   | extrusion(Frozen<Profile>, F64)
   | revolution(Frozen<Profile>)
   | nothing
 
-// A form that has been placed in the world. `axes` has the directions of its own x, y and z. It
-// `is_resized` once it's been scaled or grown. An axis `was_tilted` if a turn has ever left it
-// along none of the world's.
+// What growing and shrinking have done to a solid. Each face has moved in by `inset`, which keeps
+// the edges sharp and may leave no thickness. Then the whole surface has moved out by `outset`,
+// which rounds them. A form with no edges needs no inset, and shrinks by a negative outset.
+internal data Growth { inset: F64 = 0.0, outset: F64 = 0.0 }
+
+// A form that has been placed in the world. `axes` has the directions of its own x, y and z.
 internal data Solid {
   form: Form,
   center: Vec,
   axes: Mat3<F64>,
+  growth: Growth = Growth {},
   material: Int = 0,
+
+  // Whether it's been scaled or grown. Rounding may then have changed its thickness, so growing
+  // allows some slack in deciding whether it vanishes.
   is_resized: Bool = false,
+
+  // Whether a turn has ever left each axis along none of the world's. Rounding may then have bent
+  // that axis a little, which the check for vast surfaces has to allow for.
   was_tilted: [Bool; 3] = [false; 3],
 }
   // The axes have a length of 1, apart from what rounding has added over many rotations.
@@ -52,16 +60,18 @@ internal fn Solid.new(form: Form) -> Solid {
 }
 
 internal spec fn Solid.is_valid(self) -> Bool {
-  is_within(@center, max_length) and @form.is_valid()
+  is_within(@center, max_length) and @form.is_valid() and @growth.is_valid()
+}
+
+spec fn Growth.is_valid(self) -> Bool {
+  0.0 <= @inset <= max_length and -max_length <= @outset <= max_length
 }
 
 spec fn Form.is_valid(self) -> Bool {
   match self {
     :sphere(radius) => is_length(radius)
-    :box(size, inset) =>
-      is_length(size.x) and is_length(size.y) and is_length(size.z) and 0.0 <= inset <= max_length
-    :cylinder(a, b, inset) => is_length(a) and is_length(b) and 0.0 <= inset <= max_length
-    :torus(a, b) => is_length(a) and is_length(b)
+    :box(size) => is_length(size.x) and is_length(size.y) and is_length(size.z)
+    :cylinder(a, b) | :torus(a, b) => is_length(a) and is_length(b)
     :extrusion(_, height) => is_length(height)
     :revolution(_) | :nothing => true
   }
@@ -73,8 +83,8 @@ internal fn Solid.check(self) {
   check_point("a coordinate of a solid's center", @center)
   match @form {
     :sphere(radius) => check_length("a sphere's radius", radius)
-    :box(size, _) => for axis in 0..3 { check_length("a box's size", size.component(axis)) }
-    :cylinder(radius, height, _) => {
+    :box(size) => for axis in 0..3 { check_length("a box's size", size.component(axis)) }
+    :cylinder(radius, height) => {
       check_length("a cylinder's radius", radius)
       check_length("a cylinder's height", height)
     }
@@ -86,30 +96,17 @@ internal fn Solid.check(self) {
     :revolution(_) | :nothing => {}
   }
 
-  if @form.inset() is some(inset) {
-    check_range("the amount to shrink by", inset, 0.0, max_length)
-  }
+  check_range("the amount to shrink by", @growth.inset, 0.0, max_length)
+  check_range("the amount to grow by", @growth.outset, -max_length, max_length)
 }
 
 // Returns half of the least thickness, or none if that isn't known.
 internal fn Form.depth(self) -> F64? {
   match self {
     :sphere(radius) | :torus(_, radius) => radius
-    :box(size, inset) => min(min(size.x, size.y), size.z) * 0.5 - inset
-    :cylinder(radius, height, inset) => min(radius, height * 0.5) - inset
+    :box(size) => min(min(size.x, size.y), size.z) * 0.5
+    :cylinder(radius, height) => min(radius, height * 0.5)
     :extrusion(_, _) | :revolution(_) | :nothing => none
-  }
-}
-
-internal fn Form.inset(self) -> F64? {
-  if self is :box(_, inset) | :cylinder(_, _, inset) { inset } else { none }
-}
-
-internal fn Form.inset_by(self, amount: F64) -> Form {
-  match self {
-    :box(size, inset) => :box(size, inset + amount)
-    :cylinder(radius, height, inset) => :cylinder(radius, height, inset + amount)
-    else => panic("only a box or a cylinder has an inset")
   }
 }
 
@@ -126,23 +123,24 @@ internal fn Solid.rotated(self, rotation: Mat3<F64>) -> Solid {
 internal fn Solid.scaled(self, factor: F64) -> Solid {
   form: Form = match @form {
     :sphere(radius) => :sphere(radius * factor)
-    :box(size, inset) => :box(size * factor, inset * factor)
-    :cylinder(radius, height, inset) => :cylinder(radius * factor, height * factor, inset * factor)
+    :box(size) => :box(size * factor)
+    :cylinder(radius, height) => :cylinder(radius * factor, height * factor)
     :torus(ring, tube) => :torus(ring * factor, tube * factor)
     :extrusion(profile, height) => :extrusion(Frozen.of(profile.scaled(factor)), height * factor)
     :revolution(profile) => :revolution(Frozen.of(profile.scaled(factor)))
     :nothing => :nothing
   }
 
-  Solid { ..self, form, center: @center * factor, is_resized: true }
+  growth = Growth { inset: @growth.inset * factor, outset: @growth.outset * factor }
+  Solid { ..self, form, growth, center: @center * factor, is_resized: true }
 }
 
-// No point of the solid is further than this from its center.
+// No point of the solid is further than this from its center, apart from its outset.
 internal fn Solid.outer_radius(self) -> F64 {
   match @form {
     :sphere(radius) => radius
-    :box(size, _) => size.length() * 0.5
-    :cylinder(radius, height, _) => length2(radius, height * 0.5)
+    :box(size) => size.length() * 0.5
+    :cylinder(radius, height) => length2(radius, height * 0.5)
     :torus(ring, tube) => ring + tube
     :extrusion(profile, height) => Vec.of(profile.extent(), height * 0.5).length()
     :revolution(profile) => profile.extent().length()
@@ -150,7 +148,12 @@ internal fn Solid.outer_radius(self) -> F64 {
   }
 }
 
-internal fn Solid.distance(self, point: Vec) -> F64 { @form.distance(@to_local(point)) }
+internal fn Solid.distance(self, point: Vec) -> F64 { @distance_as(@form, point) }
+
+// `form` is the solid's own.
+inline fn Solid.distance_as(self, form: Form, point: Vec) -> F64 {
+  form.distance(@growth.inset, @to_local(point)) - @growth.outset
+}
 
 // Returns `distance` for each point. Each form has a loop of its own, which is then vectorized.
 internal simd fn Solid.distances(self, points: Points) -> List<F64> {
@@ -159,8 +162,8 @@ internal simd fn Solid.distances(self, points: Points) -> List<F64> {
 
   match @form {
     :sphere(radius) => @distances_to(:sphere(radius), points)
-    :box(size, inset) => @distances_to(:box(size, inset), points)
-    :cylinder(radius, height, inset) => @distances_to(:cylinder(radius, height, inset), points)
+    :box(size) => @distances_to(:box(size), points)
+    :cylinder(radius, height) => @distances_to(:cylinder(radius, height), points)
     :torus(ring, tube) => @distances_to(:torus(ring, tube), points)
     :extrusion(_, _) | :revolution(_) | :nothing => @distances_to(@form, points)
   }
@@ -170,11 +173,11 @@ inline fn Solid.distances_to(self, form: Form, points: Points) -> List<F64> {
   require points.ys.size == points.xs.size, points.zs.size == points.xs.size
 
   claim result.size == points.xs.size
-  claim every i, distance in result { identical(distance, form.distance(@to_local(points.at(i)))) }
+  claim every i, distance in result { identical(distance, @distance_as(form, points.at(i))) }
 
   var distances = List.filled(points.xs.size, 0.0)
   for i in 0..distances.size {
-    distances[i] = form.distance(@to_local(vec3(points.xs[i], points.ys[i], points.zs[i])))
+    distances[i] = @distance_as(form, vec3(points.xs[i], points.ys[i], points.zs[i]))
   }
 
   distances
@@ -183,7 +186,7 @@ inline fn Solid.distances_to(self, form: Form, points: Points) -> List<F64> {
 // Returns the direction in which the distance grows. It's zero where there's none, as at the center
 // of a sphere. `lower` is the same point, or one just across a surface where the distance is less.
 internal fn Solid.gradient(self, point: Vec, lower: Vec) -> Vec {
-  @axes.apply(@form.gradient(@to_local(point), @to_local(lower)))
+  @axes.apply(@form.gradient(@growth.inset, @to_local(point), @to_local(lower)))
 }
 
 fn Solid.to_local(self, point: Vec) -> Vec {
@@ -195,17 +198,19 @@ fn along(axis: Vec, offset: Vec) -> F64 {
   offset.x * axis.x + offset.y * axis.y + offset.z * axis.z
 }
 
-inline fn Form.distance(self, local: Vec) -> F64 {
+inline fn Form.distance(self, inset: F64, local: Vec) -> F64 {
   // Apart from a profile, every form is its own mirror image on each axis.
   p = local.abs()
   match self {
     :sphere(radius) => length3(p.x, p.y, p.z) - radius
-    :box(size, inset) => {
+    :box(size) => {
       faces = box_faces(p, size, inset)
       corner3(faces.x, faces.y, faces.z)
     }
-    :cylinder(radius, height, inset) =>
-      corner2(length2(p.x, p.y) - radius + inset, p.z - height * 0.5 + inset)
+    :cylinder(radius, height) => {
+      (wall, cap) = cylinder_faces(p, radius, height, inset)
+      corner2(wall, cap)
+    }
     :torus(ring, tube) => length2((length2(p.x, p.y) - ring).abs(), p.z) - tube
     :extrusion(profile, height) => {
       // A wall that's further away than the cap makes no difference.
@@ -217,8 +222,13 @@ inline fn Form.distance(self, local: Vec) -> F64 {
   }
 }
 
+// These two return the distances to a form's faces, from a point with no negative coordinate.
 inline fn box_faces(p: Vec, size: Vec, inset: F64) -> Vec {
   p - size * 0.5 + vec3(inset, inset, inset)
+}
+
+inline fn cylinder_faces(p: Vec, radius: F64, height: F64, inset: F64) -> (F64, F64) {
+  (length2(p.x, p.y) - radius + inset, p.z - height * 0.5 + inset)
 }
 
 // Returns a point's distance from the z axis, and its height.
@@ -240,12 +250,15 @@ inline fn corner3(a: F64, b: F64, c: F64) -> F64 {
 // order, on the most extreme operands. Rounding never swaps the order of two results, so the limits
 // hold exactly, with no margin for error.
 internal fn Solid.span(self, region: Region) -> Span {
+  (x, y, z) = @local_spans(region)
+  span = @form.span(@growth.inset, x, y, z)
+  Span { low: span.low - @growth.outset, high: span.high - @growth.outset }
+}
+
+// Returns limits on each coordinate of a region's points, along the solid's own axes.
+inline fn Solid.local_spans(self, region: Region) -> (Span, Span, Span) {
   offsets = Region { low: region.low - @center, high: region.high - @center }
-  @form.span(
-    span_along(@axes.x, offsets),
-    span_along(@axes.y, offsets),
-    span_along(@axes.z, offsets),
-  )
+  (span_along(@axes.x, offsets), span_along(@axes.y, offsets), span_along(@axes.z, offsets))
 }
 
 fn span_along(axis: Vec, offsets: Region) -> Span {
@@ -263,13 +276,13 @@ fn corner_toward(axis: Vec, if_negative: Vec, otherwise: Vec) -> Vec {
   )
 }
 
-fn Form.span(self, x: Span, y: Span, z: Span) -> Span {
+inline fn Form.span(self, inset: F64, x: Span, y: Span, z: Span) -> Span {
   near = vec3(x.abs().low, y.abs().low, z.abs().low)
   far = vec3(x.abs().high, y.abs().high, z.abs().high)
   match self {
-    :sphere(_) | :box(_, _) | :cylinder(_, _, _) | :nothing => Span {
-      low: @distance(near),
-      high: @distance(far),
+    :sphere(_) | :box(_) | :cylinder(_, _) | :nothing => Span {
+      low: @distance(inset, near),
+      high: @distance(inset, far),
     }
     :torus(ring, tube) => torus_span(ring, tube, near, far)
     :extrusion(profile, height) => {
@@ -291,14 +304,14 @@ fn torus_span(ring: F64, tube: F64, near: Vec, far: Vec) -> Span {
   Span { low: length2(across.low, near.z) - tube, high: length2(across.high, far.z) - tube }
 }
 
-fn Form.gradient(self, local: Vec, lower: Vec) -> Vec {
+fn Form.gradient(self, inset: F64, local: Vec, lower: Vec) -> Vec {
   (p, signs) = (local.abs(), local.map(x => if x < 0.0 { -1.0 } else { 1.0 }))
   match self {
     :sphere(_) => p.normalize_or_zero() * signs
-    :box(size, inset) => corner_gradient(box_faces(p, size, inset)) * signs
-    :cylinder(radius, height, inset) => {
-      faces = vec3(length2(p.x, p.y) - radius + inset, -F64.infinity(), p.z - height * 0.5 + inset)
-      revolved(corner_gradient(faces), p) * signs
+    :box(size) => corner_gradient(box_faces(p, size, inset)) * signs
+    :cylinder(radius, height) => {
+      (wall, cap) = cylinder_faces(p, radius, height, inset)
+      revolved(corner_gradient(vec3(wall, -F64.infinity(), cap)), p) * signs
     }
     :torus(ring, _) =>
       revolved(vec3(length2(p.x, p.y) - ring, 0.0, p.z).normalize_or_zero(), p) * signs

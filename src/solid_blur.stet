@@ -30,25 +30,24 @@ internal fn Solid.blur(self, region: Region, level: Level) -> F64 {
 }
 
 fn Solid.faces(self, region: Region, level: Level) -> [Face; 3] {
-  offsets = Region { low: region.low - @center, high: region.high - @center }
-  (x, y, z) =
-    (span_along(@axes.x, offsets), span_along(@axes.y, offsets), span_along(@axes.z, offsets))
+  (x, y, z) = @local_spans(region)
+  inset = @growth.inset
   out = Span { low: length2(x.abs().low, y.abs().low), high: length2(x.abs().high, y.abs().high) }
   shift = @shift()
   out_shift = max(shift.x, shift.y)
   margin = max(-level.low, level.high) + level.blur
   match @form {
     :sphere(_) | :torus(_, _) => [
-      Face { span: @span(region), blur: @blur_limit() },
+      Face { span: @form.span(inset, x, y, z), blur: @blur_limit() },
       no_face,
       no_face,
     ]
-    :box(size, inset) => [
+    :box(size) => [
       face_at(size.x * 0.5, inset, x.abs(), shift.x),
       face_at(size.y * 0.5, inset, y.abs(), shift.y),
       face_at(size.z * 0.5, inset, z.abs(), shift.z),
     ]
-    :cylinder(radius, height, inset) => [
+    :cylinder(radius, height) => [
       face_at(radius, inset, out, out_shift),
       face_at(height * 0.5, inset, z.abs(), shift.z),
       no_face,

@@ -11,25 +11,25 @@ internal proof fn solid_has_distance(solid: Solid, point: Vec) {
   along_is_number(solid.axes.x, offset)
   along_is_number(solid.axes.y, offset)
   along_is_number(solid.axes.z, offset)
-  form_has_distance(solid.form, solid.to_local(point))
+  form_has_distance(solid.form, solid.growth.inset, solid.to_local(point))
 }
 
-proof fn form_has_distance(form: Form, local: Vec) {
-  require form.is_valid(), is_within(local, 1e52)
+proof fn form_has_distance(form: Form, inset: F64, local: Vec) {
+  require form.is_valid(), 0.0 <= inset <= max_length, is_within(local, 1e52)
 
-  claim not form.distance(local).is_nan()
+  claim not form.distance(inset, local).is_nan()
 
   p = local.abs()
   match form {
     :sphere(_) => length3_is_number(p.x, p.y, p.z)
-    :box(size, inset) => {
+    :box(size) => {
       faces = box_faces(p, size, inset)
       length3_is_number(max(faces.x, 0.0), max(faces.y, 0.0), max(faces.z, 0.0))
     }
-    :cylinder(radius, height, inset) => length2_is_number(
-      max(length2(p.x, p.y) - radius + inset, 0.0),
-      max(p.z - height * 0.5 + inset, 0.0),
-    )
+    :cylinder(radius, height) => {
+      (wall, cap) = cylinder_faces(p, radius, height, inset)
+      length2_is_number(max(wall, 0.0), max(cap, 0.0))
+    }
     :torus(ring, _) => length2_is_number((length2(p.x, p.y) - ring).abs(), p.z)
     :extrusion(profile, height) => {
       profile_has_distance(profile, local.xy())
@@ -61,10 +61,13 @@ internal proof fn solid_keeps_to_span(solid: Solid, region: Region, point: Vec) 
   along_keeps_to_span(solid.axes.y, offsets, offset)
   along_keeps_to_span(solid.axes.z, offsets, offset)
 
-  x = span_along(solid.axes.x, offsets)
-  y = span_along(solid.axes.y, offsets)
-  z = span_along(solid.axes.z, offsets)
-  form_keeps_to_span(solid.form, x, y, z, solid.to_local(point))
+  (x, y, z) = solid.local_spans(region)
+  (inset, local) = (solid.growth.inset, solid.to_local(point))
+  form_keeps_to_span(solid.form, inset, x, y, z, local)
+
+  (span, distance) = (solid.form.span(inset, x, y, z), solid.form.distance(inset, local))
+  differences_keep_order(span.low, distance, solid.growth.outset)
+  differences_keep_order(distance, span.high, solid.growth.outset)
 }
 
 spec fn is_at_most(a: Vec, b: Vec) -> Bool {
@@ -99,10 +102,10 @@ proof fn along_keeps_order(axis: Vec, a: Vec, b: Vec) {
   sums_keep_order(p.x + p.y, p.z, q.x + q.y, q.z)
 }
 
-proof fn form_keeps_to_span(form: Form, x: Span, y: Span, z: Span, local: Vec) {
+proof fn form_keeps_to_span(form: Form, inset: F64, x: Span, y: Span, z: Span, local: Vec) {
   require x.admits(local.x), y.admits(local.y), z.admits(local.z)
 
-  claim form.span(x, y, z).admits(form.distance(local))
+  claim form.span(inset, x, y, z).admits(form.distance(inset, local))
 
   near = vec3(x.abs().low, y.abs().low, z.abs().low)
   far = vec3(x.abs().high, y.abs().high, z.abs().high)
@@ -110,18 +113,18 @@ proof fn form_keeps_to_span(form: Form, x: Span, y: Span, z: Span, local: Vec) {
   prove is_mirrored(near) and is_mirrored(p) and is_at_most(near, p) and is_at_most(p, far)
   match form {
     // These forms' distances only grow away from the center.
-    :sphere(_) | :box(_, _) | :cylinder(_, _, _) => {
-      convex_form_keeps_order(form, near, local)
-      convex_form_keeps_order(form, local, far)
+    :sphere(_) | :box(_) | :cylinder(_, _) => {
+      convex_form_keeps_order(form, inset, near, local)
+      convex_form_keeps_order(form, inset, local, far)
     }
-    :torus(ring, tube) => torus_keeps_to_span(ring, tube, near, local, far)
+    :torus(ring, tube) => torus_keeps_to_span(ring, tube, inset, near, local, far)
     :extrusion(profile, height) => {
       rect = Rect { low: vec2(x.low, y.low), high: vec2(x.high, y.high) }
       profile_keeps_to_span(profile, rect, local.xy())
       (span, wall) = (profile.span(rect), profile.distance(local.xy()))
       prism_keeps_order(span.low, near.z, wall, p.z, height)
       prism_keeps_order(wall, p.z, span.high, far.z, height)
-      far_wall_makes_no_difference(profile, height, local)
+      far_wall_makes_no_difference(profile, height, inset, local)
     }
     :revolution(profile) => {
       length2_keeps_order(near.x, near.y, p.x, p.y)
@@ -134,11 +137,16 @@ proof fn form_keeps_to_span(form: Form, x: Span, y: Span, z: Span, local: Vec) {
 }
 
 // An extrusion has the distance that a full search for its nearest wall would give.
-proof fn far_wall_makes_no_difference(profile: Frozen<Profile>, height: F64, local: Vec) {
+proof fn far_wall_makes_no_difference(
+  profile: Frozen<Profile>,
+  height: F64,
+  inset: F64,
+  local: Vec,
+) {
   spec cap = local.z.abs() - height * 0.5
 
   claim is_same(
-    Form.extrusion(profile, height).distance(local),
+    Form.extrusion(profile, height).distance(inset, local),
     corner2(profile.distance(local.xy()), cap),
   )
 
@@ -155,10 +163,10 @@ proof fn floor_keeps_corner(wall: F64, raised: F64, cap: F64) {
   claim is_same(corner2(raised, cap), corner2(wall, cap))
 }
 
-proof fn torus_keeps_to_span(ring: F64, tube: F64, near: Vec, local: Vec, far: Vec) {
+proof fn torus_keeps_to_span(ring: F64, tube: F64, inset: F64, near: Vec, local: Vec, far: Vec) {
   require is_mirrored(near), is_at_most(near, local.abs()), is_at_most(local.abs(), far)
 
-  claim torus_span(ring, tube, near, far).admits(Form.torus(ring, tube).distance(local))
+  claim torus_span(ring, tube, near, far).admits(Form.torus(ring, tube).distance(inset, local))
 
   p = local.abs()
   ring_keeps_order(near.x, near.y, p.x, p.y, ring)
@@ -177,10 +185,10 @@ proof fn ring_keeps_order(x: F64, y: F64, big_x: F64, big_y: F64, radius: F64) {
   length2_keeps_order(x, y, big_x, big_y)
 }
 
-proof fn convex_form_keeps_order(form: Form, near: Vec, far: Vec) {
-  require form is :sphere(_) | :box(_, _) | :cylinder(_, _, _), is_at_most(near.abs(), far.abs())
+proof fn convex_form_keeps_order(form: Form, inset: F64, near: Vec, far: Vec) {
+  require form is :sphere(_) | :box(_) | :cylinder(_, _), is_at_most(near.abs(), far.abs())
 
-  claim at_most(form.distance(near), form.distance(far))
+  claim at_most(form.distance(inset, near), form.distance(inset, far))
 
   (p, q) = (near.abs(), far.abs())
   if form is :sphere(radius) {
@@ -188,19 +196,15 @@ proof fn convex_form_keeps_order(form: Form, near: Vec, far: Vec) {
     differences_keep_order(length3(p.x, p.y, p.z), length3(q.x, q.y, q.z), radius)
   }
 
-  if form is :box(size, inset) {
+  if form is :box(size) {
     corner3_keeps_order(box_faces(p, size, inset), box_faces(q, size, inset))
   }
 
-  if form is :cylinder(radius, height, inset) {
-    (out, big_out) = (length2(p.x, p.y), length2(q.x, q.y))
+  if form is :cylinder(radius, height) {
+    (wall, cap) = cylinder_faces(p, radius, height, inset)
+    (big_wall, big_cap) = cylinder_faces(q, radius, height, inset)
     length2_keeps_order(p.x, p.y, q.x, q.y)
-    corner2_keeps_order(
-      out - radius + inset,
-      p.z - height * 0.5 + inset,
-      big_out - radius + inset,
-      q.z - height * 0.5 + inset,
-    )
+    corner2_keeps_order(wall, cap, big_wall, big_cap)
   }
 }
 
