@@ -11,7 +11,6 @@ import ./src/geometry
 import ./src/grid
 import ./src/mesh as meshes
 import ./src/outline
-import ./src/profile { Profile }
 import ./src/rules
 import ./src/segment
 import ./src/shape
@@ -56,7 +55,7 @@ pub fn torus(ring_radius: F64, tube_radius: F64) -> Shape fails OutOfRange {
 // The outline stays where it was drawn in x and y, and the solid goes half the height each way
 // along z. A place is in the outline if it's inside an odd number of loops.
 pub fn extrude(drawing: Outline, height: F64) -> Shape fails OutOfRange | BadOutline {
-  shape.of_form(:extrusion(Frozen.of(Profile(drawing)), height))
+  shape.of_form(:extrusion(Frozen.of(outline.to_extrude(drawing)), height))
 }
 
 // Turns an outline all the way around the z axis. A point's first coordinate is its distance from
@@ -76,14 +75,11 @@ pub fn revolve(drawing: Outline, tolerance: F64? = none) -> Shape fails OutOfRan
   }
 
   limit = tolerance else outline.default_tolerance(drawing)
-  snapped = outline.snapped_to_axis(drawing, limit)
-  solid = revolve_exactly(snapped)
-  if snapped != drawing { outline.check_as_drawn(drawing, limit) }
-  solid
+  shape.of_form(:revolution(Frozen.of(outline.to_revolve(drawing, limit))))
 }
 
-fn revolve_exactly(drawing: Outline) -> Shape {
-  shape.of_form(:revolution(Frozen.of(Profile(drawing, is_revolved: true))))
+spec fn revolve_exactly(drawing: Outline) -> Shape fails OutOfRange | BadOutline {
+  shape.of_form(:revolution(Frozen.of(outline.to_revolve_exactly(drawing))))
 }
 
 // Returns the closed mesh of a shape, or fails with CutOff if the shape doesn't fit in the region.

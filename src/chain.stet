@@ -160,22 +160,29 @@ fn Chain.nearer(self, rect: Rect, box_gap: F64, best: Nearest) -> Nearest {
   }
 }
 
-// Returns two sides that cross, overlap or touch where x is over `beyond`, if any do.
-internal fn Chain.clash(self, beyond: F64) -> (Segment, Segment)? {
+// Returns two sides that are wanted, if any are. It only tries those whose boxes meet.
+internal fn Chain.find_pair(self, is_wanted: fn(Segment, Segment) -> Bool) -> (Segment, Segment)? {
   :two(first, second) = @parts else return none
-  first.clash(beyond) else second.clash(beyond) else first.clash_with(second, beyond)
+  first.find_pair(is_wanted)
+    else second.find_pair(is_wanted)
+    else first.find_pair_with(second, is_wanted)
 }
 
-fn Chain.clash_with(self, other: Chain, beyond: F64) -> (Segment, Segment)? {
+fn Chain.find_pair_with(
+  self,
+  other: Chain,
+  is_wanted: fn(Segment, Segment) -> Bool,
+) -> (Segment, Segment)? {
   if not @box.meets(other.box) { return none }
 
   // The two take turns at being split.
   match @parts {
-    :two(first, second) => other.clash_with(first, beyond) else other.clash_with(second, beyond)
+    :two(first, second) =>
+      other.find_pair_with(first, is_wanted) else other.find_pair_with(second, is_wanted)
     :one(own) => match other.parts {
-      :two(first, second) => @clash_with(first, beyond) else @clash_with(second, beyond)
-      :one(theirs) if own.clashes_with(theirs) and own.meets_beyond(theirs, beyond) => (own, theirs)
-      :one(_) => none
+      :two(first, second) =>
+        @find_pair_with(first, is_wanted) else @find_pair_with(second, is_wanted)
+      :one(theirs) => if is_wanted(own, theirs) { (own, theirs) } else { none }
     }
   }
 }

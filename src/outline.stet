@@ -1,10 +1,22 @@
-// Checks an outline that a caller drew, and puts points on the axis if they're nearly there.
+// Turns an outline that a caller drew into a profile, or refuses it.
+//
+// The whole rule is here. Of these faults, the first that's found is the one that's named:
+// 1. A revolved outline's tolerance is out of range. If it isn't, the points that are within it are
+//    put on the axis, and 2 to 6 judge what that leaves.
+// 2. There are no loops.
+// 3. Loop by loop, a point is out of range or over the axis, or there are too few points.
+// 4. Two sides meet, and neither lies along the axis.
+// 5. A loop lies wholly on the axis.
+// 6. Two sides that aren't neighbors reach the axis at the same point.
+// 7. Two sides meet as they were drawn, further from the axis than the tolerance.
+// An outline that's extruded has no axis, so it can only have 2, 3 or 4.
 
 import vectors { vec2 }
 import ./chain { Chain }
 import ./flat { Vec2 }
 import ./geometry { check_range, max_length }
-import ./segment { Corner, Place }
+import ./profile { Profile }
+import ./segment { Corner, Place, Segment }
 
 // One or more loops. A loop's points are joined by straight sides, and the last to the first.
 pub type Outline = List<List<Vec2>>
@@ -28,9 +40,30 @@ pub BadOutline is Shown {
   }
 }
 
+pub fn to_extrude(outline: Outline) -> Profile {
+  profile = Profile(checked_loops(outline, is_revolved: false), is_revolved: false)
+  check_sides_off_axis(profile.sides)
+  profile
+}
+
+pub fn to_revolve(outline: Outline, tolerance: F64) -> Profile {
+  snapped = snapped_to_axis(outline, tolerance)
+  profile = to_revolve_exactly(snapped)
+  if snapped != outline { check_sides_as_drawn(outline, tolerance) }
+  profile
+}
+
+pub fn to_revolve_exactly(outline: Outline) -> Profile {
+  profile = Profile(checked_loops(outline, is_revolved: true), is_revolved: true)
+  check_sides_off_axis(profile.sides)
+  check_loops_leave_axis(profile.loops)
+  check_poles(profile.loops)
+  profile
+}
+
 // Writes 0 for each first coordinate that's within the tolerance. Every point keeps its place in
 // the lists, so a failure still counts them as the caller did.
-pub fn snapped_to_axis(outline: Outline, tolerance: F64) -> Outline {
+fn snapped_to_axis(outline: Outline, tolerance: F64) -> Outline {
   claim succeeds == (0.0 <= tolerance <= 1e30)
   claim if succeeds { is_snapped(outline, result, tolerance) }
 
@@ -48,7 +81,7 @@ pub spec fn is_snapped(before: Outline, after: Outline, tolerance: F64) -> Bool 
   }
 }
 
-// Returns 1e-12 of the largest coordinate. One that's out of range is left for `corners_of` to
+// Returns 1e-12 of the largest coordinate. One that's out of range is left for `checked_loops` to
 // refuse. If it counted here, the tolerance or a loop that it flattened would get the blame.
 pub fn default_tolerance(outline: Outline) -> F64 {
   // A caller who gave no tolerance is never told that it's bad.
@@ -68,69 +101,95 @@ pub fn default_tolerance(outline: Outline) -> F64 {
 }
 
 // Returns the corners of each of an outline's loops.
-internal fn loops_of(outline: Outline, is_revolved: Bool) -> List<List<Corner>> {
+fn checked_loops(outline: Outline, is_revolved: Bool) -> List<List<Corner>> {
   if outline.is_empty() { fail BadOutline.no_loops }
 
   var loops = List<List<Corner>>()
-  for loop_index, points in outline { loops.push(corners_of(points, loop_index, is_revolved)) }
+  for loop_index, points in outline {
+    name = "a coordinate in loop {loop_index}"
+    for index, point in points {
+      check_range(name, point.x, -max_length, max_length)
+      check_range(name, point.y, -max_length, max_length)
+      if is_revolved and point.x < 0.0 {
+        fail BadOutline.negative_radius(Place { loop_index, index })
+      }
+    }
+
+    corners = corners_of(points, loop_index)
+    if not has_three_points(corners) { fail BadOutline.too_few_points(loop_index) }
+    loops.push(corners)
+  }
+
   loops
 }
 
 // Of a point's repeats, this keeps the last, which is where the next side starts.
-fn corners_of(points: [Vec2], loop_index: Int, is_revolved: Bool) -> List<Corner> {
-  name = "a coordinate in loop {loop_index}"
+fn corners_of(points: [Vec2], loop_index: Int) -> List<Corner> {
   var corners = List<Corner>()
   for index, point in points {
-    check_range(name, point.x, -max_length, max_length)
-    check_range(name, point.y, -max_length, max_length)
     place = Place { loop_index, index }
-    if is_revolved and point.x < 0.0 { fail BadOutline.negative_radius(place) }
     if point != points[(index + 1) % points.size] { corners.push(Corner { point, place }) }
-  }
-
-  if not corners.any(third => third.point != corners[0].point and third.point != corners[1].point) {
-    fail BadOutline.too_few_points(loop_index)
   }
 
   corners
 }
 
-internal fn check_sides(sides: Chain, beyond: F64 = -F64.infinity()) {
-  (first, second) = sides.clash(beyond) else return
-  fail meeting(first.place, second.place)
+fn has_three_points(corners: [Corner]) -> Bool {
+  corners.any(third => third.point != corners[0].point and third.point != corners[1].point)
 }
 
-// Refuses sides that meet as they were drawn, further from the axis than the tolerance. Putting a
-// point on the axis tilts its whole side, which could part them.
-pub fn check_as_drawn(outline: Outline, tolerance: F64) {
-  check_sides(Chain(loops_of(outline, false), false), beyond: tolerance)
+// A side along the axis isn't a surface, so any other may touch or overlap it.
+fn check_sides_off_axis(sides: Chain) {
+  refuse_pair(sides, (a, b) => not a.is_on_axis and not b.is_on_axis and a.clashes_with(b))
 }
 
-// Refuses the two faults that `check_sides` misses by leaving out the sides along the axis: a loop
-// that has no others, and two other sides that meet there without being neighbors.
-internal fn check_axis(loops: [List<Corner>]) {
-  // Each corner where the surface gets to the axis, with the place of a side that brings it there.
-  var poles = List<Corner>()
+// A loop that's all on the axis has to double back, so two of its own sides are named.
+fn check_loops_leave_axis(loops: [List<Corner>]) {
   for corners in loops {
-    // Such a loop has to double back, so two of its own sides are named.
-    if corners.all(corner => corner.point.x == 0.0) { check_sides(Chain([corners], false)) }
+    if corners.all(corner => corner.point.x == 0.0) {
+      refuse_pair(Chain([corners], is_revolved: true), (a, b) => a.clashes_with(b))
+    }
+  }
+}
 
+// A height at which the surface reaches the axis, and the place of a side that takes it there.
+data Pole { z: F64, place: Place }
+
+// If one side ends on the axis just where another starts, `clashes_with` takes them for neighbors.
+// They aren't if the loop goes along the axis between them, or if they're in different loops.
+fn check_poles(loops: [List<Corner>]) {
+  var poles = List<Pole>()
+  for corners in loops {
     for i, corner in corners {
       if corner.point.x != 0.0 { continue }
 
       (before, after) = (corners[(i - 1).floor_mod(corners.size)], corners[(i + 1) % corners.size])
       if after.point.x != 0.0 {
-        poles.push(corner)
+        poles.push(Pole { z: corner.point.y, place: corner.place })
       } else if before.point.x != 0.0 {
-        poles.push(Corner { ..corner, place: before.place })
+        poles.push(Pole { z: corner.point.y, place: before.place })
       }
     }
   }
 
-  poles.sort_by(pole => pole.point.y)
+  poles.sort_by(pole => pole.z)
   for i in 1..poles.size {
-    if poles[i - 1].point == poles[i].point { fail meeting(poles[i - 1].place, poles[i].place) }
+    if poles[i - 1].z == poles[i].z { fail meeting(poles[i - 1].place, poles[i].place) }
   }
+}
+
+// Putting a point on the axis tilts its whole side, which could part two that were drawn to meet.
+fn check_sides_as_drawn(outline: Outline, tolerance: F64) {
+  loops = List.filled_by(outline.size, i => corners_of(outline[i], i))
+  refuse_pair(
+    Chain(loops, is_revolved: true),
+    (a, b) => a.clashes_with(b) and a.meets_beyond(b, tolerance),
+  )
+}
+
+fn refuse_pair(sides: Chain, is_fault: fn(Segment, Segment) -> Bool) {
+  (first, second) = sides.find_pair(is_fault) else return
+  fail meeting(first.place, second.place)
 }
 
 fn meeting(a: Place, b: Place) -> BadOutline {

@@ -3,7 +3,6 @@ import vectors { vec2 }
 import /sdfmesh { revolve, vec }
 import /tests/drawings { distance_to_revolution }
 import ./geometry { OutOfRange }
-import ./profile { Profile }
 
 // A point with whole coordinates, on which the model below is exact.
 type Dot = (Int, Int)
@@ -13,7 +12,7 @@ fn drawn(loops: List<List<Dot>>, scale: F64 = 1.0, shift: F64 = 0.0) -> Outline 
 }
 
 fn refusal(outline: Outline) -> BadOutline? {
-  _ = Profile(outline) catch BadOutline(fault) { return fault }
+  _ = to_extrude(outline) catch BadOutline(fault) { return fault }
   none
 }
 
@@ -53,7 +52,7 @@ test "a flat loop is refused, and so are loops that share a corner" {
 test "a coordinate has the usual limits" {
   bad = each(1.1e30, -1.1e30, F64.nan(), F64.infinity())
   corner = each(vec2(bad, 1.0), vec2(1.0, bad))
-  expect Profile([[vec2(0.0, 0.0), vec2(1.0, 0.0), corner]]) fails OutOfRange { .. }
+  expect to_extrude([[vec2(0.0, 0.0), vec2(1.0, 0.0), corner]]) fails OutOfRange { .. }
   expect refusal(drawn([[(-1, -1), (1, -1), (1, 1)]], scale: 1e30)) is none
 }
 

@@ -3,19 +3,19 @@
 import ./chain { Chain, rect_has_one_sign }
 import ./flat { Rect, Vec2, direction_of }
 import ./geometry { Span, check_range, max_length }
-import ./outline { Outline }
 import ./rounding { is_same }
 import ./segment { Corner, Segment, segment_gap_keeps_order }
 
-pub type Profile { loops: List<List<Corner>>, is_revolved: Bool, sides: Chain }
+pub type Profile {
+  internal readonly loops: List<List<Corner>>,
+  internal readonly sides: Chain,
+  is_revolved: Bool,
+}
   claim @sides.is_closed()
 
-pub fn Profile.new(drawing: Outline, is_revolved: Bool = false) -> Profile {
-  loops = outline.loops_of(drawing, is_revolved)
-  sides = Chain(loops, is_revolved)
-  outline.check_sides(sides)
-  if is_revolved { outline.check_axis(loops) }
-  Profile { loops, is_revolved, sides }
+// Whether the loops make a good outline is for outline.stet to check.
+internal fn Profile.new(take loops: List<List<Corner>>, is_revolved: Bool) -> Profile {
+  Profile { sides: Chain(loops, is_revolved), loops, is_revolved }
 }
 
 // The sides aren't checked again, since rounding can only close a gap that was too small to count.
@@ -24,7 +24,7 @@ internal fn Profile.scaled(self, factor: F64) -> Profile {
   check_range("the largest coordinate of an outline", largest, -max_length, max_length)
   loops =
     @loops.map(corners => corners.map(corner => Corner { ..corner, point: corner.point * factor }))
-  Profile { sides: Chain(loops, @is_revolved), loops, is_revolved: @is_revolved }
+  Profile(loops, @is_revolved)
 }
 
 // Returns how far the outline goes from the origin along each axis, either way.

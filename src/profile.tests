@@ -1,6 +1,7 @@
 import random { Rng }
 import vectors { vec2 }
 import /tests/drawings { any_outline, bracket, distance_to_outline, rectangle, star }
+import ./outline { Outline, to_extrude }
 
 // Half of the coordinates are multiples of an eighth, so that points are level with corners or on
 // sides.
@@ -12,7 +13,7 @@ fn any_place(edit rng: Rng) -> Vec2 {
 }
 
 test "a distance is to the nearest side or corner, and is negative inside" {
-  profile = Profile([each(bracket(), bracket().reversed())])
+  profile = to_extrude([each(bracket(), bracket().reversed())])
   expect profile.distance(vec2(0.7, 0.6)).is_near(-0.5, 1e-15)
   expect profile.distance(vec2(2.0, 2.0)) == 1.0
   expect profile.distance(vec2(7.0, -4.0)) == 5.0
@@ -21,7 +22,7 @@ test "a distance is to the nearest side or corner, and is negative inside" {
 test "an outline has the distances of a plain model" (seed: u32, is_aligned: Bool) {
   var rng = random.new(seed)
   drawing = any_outline(edit rng, is_aligned)
-  profile = Profile(drawing)
+  profile = to_extrude(drawing)
   for _ in 0..200 {
     point = any_place(edit rng)
     expect (profile.distance(point) - distance_to_outline(drawing, point)).abs() <= 1e-14
@@ -36,7 +37,7 @@ test "so does one with many points and many holes" {
   }
 
   rng.shuffle(edit drawing)
-  profile = Profile(drawing)
+  profile = to_extrude(drawing)
   for _ in 0..500 {
     point = any_place(edit rng)
     expect (profile.distance(point) - distance_to_outline(drawing, point)).abs() <= 1e-14
@@ -46,7 +47,7 @@ test "so does one with many points and many holes" {
 test "a point on an upright side has a distance of exactly 0" (seed: u32) {
   var rng = random.new(seed)
   (a, b) = (any_place(edit rng) * 0.3 - 0.7, any_place(edit rng) * 1e-3 + 0.1)
-  profile = Profile([rectangle(a.x, a.y, b.x, b.y)])
+  profile = to_extrude([rectangle(a.x, a.y, b.x, b.y)])
   within = a.mix(b, rng.float())
   for point in [
     vec2(a.x, within.y),
@@ -74,7 +75,7 @@ fn any_place_by(edit rng: Rng, drawing: Outline) -> Vec2 {
 test "a rectangle's limits hold exactly at each of its points" (seed: u32, is_aligned: Bool) {
   var rng = random.new(seed)
   drawing = any_outline(edit rng, is_aligned)
-  profile = Profile(drawing)
+  profile = to_extrude(drawing)
   sizes = [0.0, 2e-16, 0.01, 0.125, 0.25, 1.0]
   for _ in 0..100 {
     corner = any_place_by(edit rng, drawing)
@@ -91,14 +92,14 @@ test "a rectangle's limits hold exactly at each of its points" (seed: u32, is_al
 
 test "a point that's level with the lowest corner is outside, however near it is" {
   corner = vec2(-0.47806527049408337, -0.8280333378299098)
-  profile = Profile([[vec2(1.0564234493691127, 0.0), corner, vec2(-0.3, 0.5)]])
+  profile = to_extrude([[vec2(1.0564234493691127, 0.0), corner, vec2(-0.3, 0.5)]])
   expect profile.distance(vec2(corner.x.nextafter(each(-1.0, 1.0)), corner.y)) > 0.0
 }
 
 test "the limits for a single point are its distance" (seed: u32, is_aligned: Bool) {
   var rng = random.new(seed)
   drawing = any_outline(edit rng, is_aligned)
-  profile = Profile(drawing)
+  profile = to_extrude(drawing)
   for _ in 0..200 {
     point = any_place_by(edit rng, drawing)
     distance = profile.distance(point)
@@ -107,7 +108,7 @@ test "the limits for a single point are its distance" (seed: u32, is_aligned: Bo
 }
 
 test "a rectangle that only touches the sides has one sign" {
-  profile = Profile([bracket()])
+  profile = to_extrude([bracket()])
   outside = each(
     rectangle(-9.0, -9.0, 0.0, 9.0),
     rectangle(-9.0, -9.0, 9.0, 0.0),
@@ -120,7 +121,7 @@ test "a rectangle that only touches the sides has one sign" {
 }
 
 test "so does one that's beside a tilted side, within its box" {
-  profile = Profile([[vec2(0.0, 0.0), vec2(9.0, 0.0), vec2(each(0.0, 9.0), 9.0)]])
+  profile = to_extrude([[vec2(0.0, 0.0), vec2(9.0, 0.0), vec2(each(0.0, 9.0), 9.0)]])
   expect profile.span(Rect { low: vec2(4.0, 6.0), high: vec2(5.0, 9.0) }).low > 0.0
   expect profile.span(Rect { low: vec2(4.0, 1.0), high: vec2(5.0, 3.0) }).high < 0.0
 }

@@ -157,10 +157,9 @@ fn is_behind(corner: Vec2, rect: Rect) -> Bool {
 const least_angle = 1e-14
 
 // Whether two sides cross, overlap or touch, other than where one leads into the other. A corner
-// that's visited twice is still caught, since two sides end there. Any side may meet one that's on
-// the axis, so corners there are left to `outline.check_axis`.
+// that's visited twice is still caught, since two sides end there.
 internal fn Segment.clashes_with(self, other: Segment) -> Bool {
-  if @is_on_axis or other.is_on_axis or not @box().meets(other.box()) { return false }
+  if not @box().meets(other.box()) { return false }
 
   if @end == other.start or other.end == @start {
     return @direction.cross(other.direction).abs() <= least_angle
