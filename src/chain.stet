@@ -160,6 +160,22 @@ fn Chain.nearer(self, rect: Rect, box_gap: F64, best: Nearest) -> Nearest {
   }
 }
 
+// Returns the greatest measure of any side, or `best` if none is greater. No side may measure more
+// than the `limit` for a box that it's in.
+internal fn Chain.greatest(
+  self,
+  measure: fn(Segment) -> F64,
+  limit: fn(Rect) -> F64,
+  best: F64,
+) -> F64 {
+  if limit(@box) <= best { return best }
+
+  match @parts {
+    :one(segment) => max(best, measure(segment))
+    :two(first, second) => second.greatest(measure, limit, first.greatest(measure, limit, best))
+  }
+}
+
 // Returns two sides that are wanted, if any are. It only tries those whose boxes meet.
 internal fn Chain.find_pair(self, is_wanted: fn(Segment, Segment) -> Bool) -> (Segment, Segment)? {
   :two(first, second) = @parts else return none

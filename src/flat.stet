@@ -47,6 +47,9 @@ internal fn Rect.meets(self, other: Rect) -> Bool {
 
 internal fn Rect.middle(self) -> Vec2 { (@low + @high) * 0.5 }
 
+// Returns how far the rectangle goes from the origin along each axis, either way.
+internal fn Rect.extent(self) -> Vec2 { @low.abs().max(@high.abs()) }
+
 // Returns the distance between the nearest points of two rectangles.
 internal fn Rect.gap(self, other: Rect) -> F64 {
   gaps = @gaps(other)

@@ -62,10 +62,6 @@ internal fn Span.widened(self, margin: F64) -> Span {
   Span { low: @low - margin, high: @high + margin }
 }
 
-// Returns how far rounding may move a surface that's measured by this length. One operation moves
-// it about a thousandth as far, which leaves room for many moves and turns.
-internal fn blur_of(length: F64) -> F64 { length.abs() / 1e13 }
-
 // Distances are worked out from squares of lengths. Within these limits those are far from
 // overflowing or vanishing, so no distance to a surface is ever infinite or NaN.
 internal const max_length = 1e30

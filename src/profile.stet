@@ -4,7 +4,7 @@ import ./chain { Chain, rect_has_one_sign }
 import ./flat { Rect, Vec2, direction_of }
 import ./geometry { Span, check_range, max_length }
 import ./rounding { is_same }
-import ./segment { Corner, Segment, segment_gap_keeps_order }
+import ./segment { Corner, segment_gap_keeps_order }
 
 pub type Profile {
   internal readonly loops: List<List<Corner>>,
@@ -27,8 +27,7 @@ internal fn Profile.scaled(self, factor: F64) -> Profile {
   Profile(loops, @is_revolved)
 }
 
-// Returns how far the outline goes from the origin along each axis, either way.
-internal fn Profile.extent(self) -> Vec2 { @sides.box.low.abs().max(@sides.box.high.abs()) }
+internal fn Profile.extent(self) -> Vec2 { @sides.box.extent() }
 
 // Returns the distance from a point to the nearest side, which is negative inside.
 internal fn Profile.distance(self, point: Vec2) -> F64 {
@@ -98,20 +97,6 @@ internal fn Profile.span(self, rect: Rect) -> Span {
   } else {
     Span { low: near, high: far }
   }
-}
-
-// Returns the most blur of any side that may be within `margin` of a rectangle, once the outline
-// has been moved as far as `shift` along each axis.
-internal fn Profile.blur(self, rect: Rect, shift: Vec2, margin: F64) -> F64 {
-  var most = 0.0
-  for corners in @loops {
-    for i, corner in corners {
-      side = Segment(corner, corners[(i + 1) % corners.size], @is_revolved)
-      most = max(most, side.blur(rect, shift, margin))
-    }
-  }
-
-  most
 }
 
 internal proof fn profile_has_distance(profile: Profile, point: Vec2) {

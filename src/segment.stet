@@ -4,7 +4,7 @@ part segment_proofs
 
 import vectors { vec2 }
 import ./flat { Rect, Vec2, direction_of, gap_is_zero, gaps_keep_order, is_within }
-import ./geometry { Span, blur_of, length2, max_length }
+import ./geometry { Span, length2, max_length }
 import ./rounding { length2_is_number, length2_keeps_order, sums_keep_order }
 
 // Names a point of an outline, or the side that starts there. Both numbers count from 0, in the
@@ -63,27 +63,12 @@ internal fn Segment.normal_toward(self, point: Vec2) -> Vec2 {
 fn Segment.across(self, rect: Rect) -> Span { span_along(@normal(), @anchor(), rect) }
 
 // Measuring from the far end of a vast side would lose all precision at the near one.
-fn Segment.anchor(self) -> Vec2 {
+internal fn Segment.anchor(self) -> Vec2 {
   if @start.length_squared() <= @end.length_squared() { @start } else { @end }
 }
 
-// Returns how far rounding may have moved the side where it's within `margin` of a rectangle, or 0
-// if it can't be that near. Between its ends, only a move across it counts.
-internal fn Segment.blur(self, rect: Rect, shift: Vec2, margin: F64) -> F64 {
-  if @is_on_axis { return 0.0 }
-
-  across = blur_of((@anchor().abs().max(shift) * @normal()).max_abs_component())
-  var most = if @gap(rect) <= margin + across { across } else { 0.0 }
-  for end in [@start, @end] {
-    blur = blur_of(end.abs().max(shift).max_abs_component())
-    if Rect.at(end).gap(rect) <= margin + blur { most = max(most, blur) }
-  }
-
-  most
-}
-
 // Returns the normal that points toward low x. A level side's may point up or down.
-fn Segment.normal(self) -> Vec2 {
+internal fn Segment.normal(self) -> Vec2 {
   if @start.y < @end.y {
     vec2(-@direction.y, @direction.x)
   } else {

@@ -2,13 +2,17 @@
 
 part growing, sampling, bounding, precision, shape_proofs, tree_proofs, pruning_proofs
 
+import vectors { vec2 }
 import extra/space { Mat3 }
+import ./flat { Rect, Vec2 }
 import ./geometry {
-  OutOfRange, Points, Region, Span, Vec, blur_of, check_length, check_point, check_range, length2,
-  is_in_range, is_length, is_usable, max_length,
+  OutOfRange, Points, Region, Span, Vec, check_length, check_point, check_range, length2,
+  is_in_range, is_length, is_usable, max_length, with_component,
 }
+import ./profile { Profile }
 import ./rounding { at_most, length2_keeps_order }
-import ./solid { Form, Growth, Level, Solid, solid_has_distance, solid_keeps_to_span }
+import ./segment { Segment }
+import ./solid { Form, Growth, Solid, corner3, solid_has_distance, solid_keeps_to_span }
 
 // The expression is a flat list in postfix order, and its value is that of the last step. Nothing
 // recurses over it, so a shape can be built from any number of parts. `outsets` counts the

@@ -1,13 +1,13 @@
 // The solids that shapes are made from, each with its distance.
 
-part solid_blur, solid_proofs
+part solid_proofs
 
 import vectors { vec2, vec3 }
 import extra/space { Mat3 }
 import ./flat { Rect, Vec2 }
 import ./geometry {
-  Points, Region, Span, Vec, blur_of, check_length, check_point, check_range, is_in_range,
-  is_length, is_within, length2, length3, max_length,
+  Points, Region, Span, Vec, check_length, check_point, check_range, is_in_range, is_length,
+  is_within, length2, length3, max_length,
 }
 import ./profile { Profile, profile_has_distance, profile_keeps_to_span }
 import ./rounding {
@@ -189,7 +189,7 @@ internal fn Solid.gradient(self, point: Vec, lower: Vec) -> Vec {
   @axes.apply(@form.gradient(@growth.inset, @to_local(point), @to_local(lower)))
 }
 
-fn Solid.to_local(self, point: Vec) -> Vec {
+internal fn Solid.to_local(self, point: Vec) -> Vec {
   offset = point - @center
   vec3(along(@axes.x, offset), along(@axes.y, offset), along(@axes.z, offset))
 }
@@ -241,7 +241,7 @@ inline fn corner2(a: F64, b: F64) -> F64 {
   if deepest <= 0.0 { deepest } else { length2(max(a, 0.0), max(b, 0.0)) }
 }
 
-inline fn corner3(a: F64, b: F64, c: F64) -> F64 {
+internal inline fn corner3(a: F64, b: F64, c: F64) -> F64 {
   deepest = max(max(a, b), c)
   if deepest <= 0.0 { deepest } else { length3(max(a, 0.0), max(b, 0.0), max(c, 0.0)) }
 }
@@ -256,7 +256,7 @@ internal fn Solid.span(self, region: Region) -> Span {
 }
 
 // Returns limits on each coordinate of a region's points, along the solid's own axes.
-inline fn Solid.local_spans(self, region: Region) -> (Span, Span, Span) {
+internal inline fn Solid.local_spans(self, region: Region) -> (Span, Span, Span) {
   offsets = Region { low: region.low - @center, high: region.high - @center }
   (span_along(@axes.x, offsets), span_along(@axes.y, offsets), span_along(@axes.z, offsets))
 }
@@ -276,7 +276,7 @@ fn corner_toward(axis: Vec, if_negative: Vec, otherwise: Vec) -> Vec {
   )
 }
 
-inline fn Form.span(self, inset: F64, x: Span, y: Span, z: Span) -> Span {
+internal inline fn Form.span(self, inset: F64, x: Span, y: Span, z: Span) -> Span {
   near = vec3(x.abs().low, y.abs().low, z.abs().low)
   far = vec3(x.abs().high, y.abs().high, z.abs().high)
   match self {

@@ -1,9 +1,9 @@
 import random { Rng }
 import sdfmesh {
   CutOff, OutOfRange, Shape, Vec, box, cylinder, extrude, mesh, mesh_clipped, revolve, sphere,
-  torus, vec,
+  torus, vec, vec2,
 }
-import ./drawings { drawn, rectangle }
+import ./drawings { drawn, rectangle, redrawn }
 import ./generated { any_point, cube }
 import ./measuring { edge_of, volume }
 
@@ -63,6 +63,15 @@ test "the refusal gives the least cell size that would do" {
   half = sphere(1.0).difference(cube_below(5e12))
   expect mesh(half, cube(1.52), 0.25) succeeds
   expect mesh(half, cube(1.52), 0.24) fails OutOfRange(refusal) and refusal.low == 0.25
+}
+
+test "a vast side is found among many small ones, wherever it's drawn in the loop" (seed: u32) {
+  var rng = random.new(seed)
+  teeth = List.filled_by(90, i => vec2(100.0 - F64(i), -5.0 - F64(i % 2)))
+  wedge = redrawn(edit rng, drawn([(-1e14, -1e14), (1e14, 1e14), (1e14, -5.0)]) + teeth)
+  expect mesh(sphere(1.0).difference(extrude([wedge], 4.0)), cube(1.52), 0.25) fails OutOfRange(
+    refusal
+  ) and refusal.low.is_near(10.0 * 0.5.sqrt(), 1e-9)
 }
 
 test "a vast blend is refused where it meets the shape" {
