@@ -100,6 +100,7 @@ internal fn Chain.stays_out_of(self, rect: Rect, middle: Vec2) -> Bool {
   }
 }
 
+// A side, and its gap to the rectangle that was searched from.
 internal data Nearest { gap: F64, segment: read Segment }
 
 // Returns the side that has the least gap to a rectangle.
@@ -109,7 +110,8 @@ internal fn Chain.nearest(self, rect: Rect) -> Nearest {
 
   segment = @first_segment()
   proof if rect.is_in_range() { segment_gap_keeps_order(segment, rect, rect) }
-  @nearer(rect, @box.gap(rect), Nearest { gap: segment.gap(rect), segment })
+  gap = segment.gap(rect)
+  @nearest_under(rect, @box.gap(rect), gap) else Nearest { gap, segment }
 }
 
 // Returns the least gap from a side to a rectangle, or `limit` if that's less. Far from a finely
@@ -117,7 +119,7 @@ internal fn Chain.nearest(self, rect: Rect) -> Nearest {
 internal fn Chain.gap_up_to(self, rect: Rect, limit: F64) -> F64 {
   claim if rect.is_in_range() and limit >= 0.0 { result == min(@nearest(rect).gap, limit) }
 
-  @nearer(rect, @box.gap(rect), Nearest { gap: limit, segment: @first_segment() }).gap
+  @nearest_under(rect, @box.gap(rect), limit)?.gap else limit
 }
 
 fn Chain.first_segment(self) -> read Segment {
@@ -129,32 +131,36 @@ fn Chain.first_segment(self) -> read Segment {
   }
 }
 
-// Returns the nearest side, or `best` if none is nearer than that. `box_gap` is the gap to the box.
-fn Chain.nearer(self, rect: Rect, box_gap: F64, best: Nearest) -> Nearest {
+// Returns the nearest side, if its gap is under `limit`. `box_gap` is the gap to the box.
+fn Chain.nearest_under(self, rect: Rect, box_gap: F64, limit: F64) -> Nearest? {
   proved require identical(box_gap, @box.gap(rect))
 
-  claim identical(result, best)
-    or (@has(result.segment) and identical(result.gap, result.segment.gap(rect)))
-  claim if rect.is_in_range() and not best.gap.is_nan() {
-    result.gap <= best.gap and @has_none_nearer(rect, result.gap)
+  claim if result is some(found) {
+    @has(found.segment) and identical(found.gap, found.segment.gap(rect)) and found.gap < limit
+  }
+
+  claim if rect.is_in_range() and not limit.is_nan() {
+    @has_none_nearer(rect, result?.gap else limit)
   }
 
   proof if rect.is_in_range() { box_is_nearer(self, rect) }
 
-  if box_gap >= best.gap { return best }
+  if box_gap >= limit { return none }
 
   match @parts {
     :one(segment) => {
       gap = segment.gap(rect)
-      if gap < best.gap { Nearest { gap, segment } } else { best }
+      if gap < limit { Nearest { gap, segment } } else { none }
     }
     :two(first, second) => {
       // Starting with the nearer box lets more of the other be skipped.
       (first_gap, second_gap) = (first.box.gap(rect), second.box.gap(rect))
       if first_gap <= second_gap {
-        second.nearer(rect, second_gap, first.nearer(rect, first_gap, best))
+        found = first.nearest_under(rect, first_gap, limit)
+        second.nearest_under(rect, second_gap, found?.gap else limit) else found
       } else {
-        first.nearer(rect, first_gap, second.nearer(rect, second_gap, best))
+        found = second.nearest_under(rect, second_gap, limit)
+        first.nearest_under(rect, first_gap, found?.gap else limit) else found
       }
     }
   }
