@@ -20,11 +20,11 @@ type Parts = one(Segment) | two(Chain, Chain)
 internal fn Chain.new(loops: [List<Corner>], is_revolved: Bool) -> Chain {
   claim result.is_closed()
 
-  gathered(loops.map(corners => along(corners, 0, corners.size, is_revolved)))
+  gathered(loops.map(corners => chain_between(corners, 0, corners.size, is_revolved)))
 }
 
 // Returns a loop's sides from one corner to a later one. The last side goes back to the first.
-fn along(corners: [Corner], from: Int, to: Int, is_revolved: Bool) -> Chain {
+fn chain_between(corners: [Corner], from: Int, to: Int, is_revolved: Bool) -> Chain {
   require 0 <= from < to <= corners.size
   decreases to - from
 
@@ -42,8 +42,8 @@ fn along(corners: [Corner], from: Int, to: Int, is_revolved: Bool) -> Chain {
   }
 
   middle = from + (to - from) / 2
-  first = along(corners, from, middle, is_revolved)
-  second = along(corners, middle, to, is_revolved)
+  first = chain_between(corners, from, middle, is_revolved)
+  second = chain_between(corners, middle, to, is_revolved)
   paired(first.start, second.end, first, second)
 }
 
@@ -68,7 +68,7 @@ fn gathered(take loops: List<Chain>) -> Chain {
 }
 
 fn paired(start: Vec2, end: Vec2, take first: Chain, take second: Chain) -> Chain {
-  proved require are_joined(first, second, start, end)
+  proved require are_end_to_end(first, second, start, end)
 
   Chain { start, end, box: first.box.hull(second.box), parts: :two(first, second) }
 }

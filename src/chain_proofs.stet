@@ -11,11 +11,11 @@ spec fn are_parts_of(parts: Parts, start: Vec2, end: Vec2, box: Rect) -> Bool {
       and identical(end, segment.end)
       and identical(box, segment.box())
     :two(first, second) =>
-      box.covers(first.box) and box.covers(second.box) and are_joined(first, second, start, end)
+      box.covers(first.box) and box.covers(second.box) and are_end_to_end(first, second, start, end)
   }
 }
 
-spec fn are_joined(first: Chain, second: Chain, start: Vec2, end: Vec2) -> Bool {
+spec fn are_end_to_end(first: Chain, second: Chain, start: Vec2, end: Vec2) -> Bool {
   identical(start, first.start)
     and ((identical(first.end, second.start) and identical(second.end, end))
       or (first.is_closed() and second.is_closed() and identical(start, end)))

@@ -7,7 +7,7 @@ import ./cutoff { Side }
 import ./edges { Edge, cells_have_one_edge }
 import ./grid { Block, Grid, Index, are_pieces_of, pieces_with }
 import ./mesh { Mesh, Quad, Vertex, are_in_their_cells }
-import ./patch { Face, Patch, faces_on, patch_size }
+import ./patch { Patch, QuadPlan, patch_size, plans_on }
 import ./rules {
   are_around_edges, has_right_quads, has_right_vertices, is_around, needs_quad, needs_vertex,
   quads_around, vertices_in,
@@ -20,7 +20,7 @@ pub fn contour(shape: Shape, grid: Grid, take cut_sides: List<Side>, skip_empty:
   claim result.cut_sides == cut_sides
 
   patches = patches_in(shape, grid, grid.whole(), skip_empty)
-  proof faces_are_interior(patches, shape, grid)
+  proof plans_are_interior(patches, shape, grid)
   proof vertices_add_up(patches, grid)
   quads = quads_of(patches)
   Mesh { grid, vertices: patches.flat_map(patch => patch.vertices), quads, cut_sides }
@@ -38,7 +38,7 @@ fn patches_in(shape: Shape, grid: Grid, block: Block, skip_empty: Bool) -> List<
   nearby = narrowed(shape, grid, block) else return []
   patches = patches_of_pieces(nearby, grid, block, skip_empty)
 
-  // The pruned shape has the same signs in this block, so it needs the same faces and vertices.
+  // The pruned shape has the same signs in this block, so it needs the same plans and vertices.
   proof cover_goes_by_signs(patches, nearby, shape, grid, block)
   patches
 }
@@ -52,15 +52,15 @@ fn patches_of_pieces(shape: Shape, grid: Grid, block: Block, skip_empty: Bool) -
   if pieces.size > 1 {
     lists = parallel.filled_by(pieces.size, i => patches_in(shape, grid, pieces[i], skip_empty))
     proof pieces_cover_block(lists, pieces, shape, grid, block)
-    return joined(lists)
+    return concatenated(lists)
   }
 
   found = patch.contour(shape, grid, block)
-  if found.vertices.is_empty() and found.faces.is_empty() { [] } else { [found] }
+  if found.vertices.is_empty() and found.plans.is_empty() { [] } else { [found] }
 }
 
 // Unlike `flatten`, this moves the patches and doesn't copy them.
-fn joined(take lists: List<List<Patch>>) -> List<Patch> {
+fn concatenated(take lists: List<List<Patch>>) -> List<Patch> {
   claim identical(result, flattened(lists))
 
   var all = List<Patch>()
@@ -93,7 +93,7 @@ data Entry { place: Size, first_vertex: Int }
 
 fn quads_of(patches: [Patch]) -> List<Quad> {
   proved require every patch in patches {
-    every face in patch.faces { has_four_cells(face.edge) }
+    every plan in patch.plans { has_four_cells(plan.edge) }
   }
 
   claim are_quads_of(result, patches, all_vertices(patches))
@@ -113,25 +113,25 @@ fn quads_of(patches: [Patch]) -> List<Quad> {
 
 fn patch_quads(patch: Patch, patches: [Patch], entries: Map<Index, Entry>) -> List<Quad> {
   proved require are_entries(entries, patches),
-    every face in patch.faces { has_four_cells(face.edge) }
+    every plan in patch.plans { has_four_cells(plan.edge) }
 
-  claim match_faces(result, patch.faces, all_vertices(patches))
+  claim match_plans(result, patch.plans, all_vertices(patches))
 
-  patch.faces.map(face => quad_of(face, patches, entries))
+  patch.plans.map(plan => quad_of(plan, patches, entries))
 }
 
-fn quad_of(face: Face, patches: [Patch], entries: Map<Index, Entry>) -> Quad {
-  proved require are_entries(entries, patches), has_four_cells(face.edge)
+fn quad_of(plan: QuadPlan, patches: [Patch], entries: Map<Index, Entry>) -> Quad {
+  proved require are_entries(entries, patches), has_four_cells(plan.edge)
 
-  claim is_around(result, all_vertices(patches), face.edge)
+  claim is_around(result, all_vertices(patches), plan.edge)
 
   var corners = [0; 4]
-  for i, cell in face.edge.cells() {
+  for i, cell in plan.edge.cells() {
     corners[i] =
       find_vertex(cell, patches, entries) else panic("each cell around a crossed edge has a vertex")
   }
 
-  Quad { corners, material: face.material }
+  Quad { corners, material: plan.material }
 }
 
 fn find_vertex(cell: Index, patches: [Patch], entries: Map<Index, Entry>) -> Int? {

@@ -1,15 +1,15 @@
-// Proves that the patches of a block have just the faces and vertices that it needs, whichever of
+// Proves that the patches of a block have just the plans and vertices that it needs, whichever of
 // its pieces were skipped or pruned.
 
 part of contour
 
-// Whether the patches have just the faces and vertices that a block's cells need, once each.
+// Whether the patches have just the plans and vertices that a block's cells need, once each.
 spec fn cover(patches: [Patch], shape: Shape, grid: Grid, block: Block) -> Bool {
   opaque
 
   are_placed(patches, grid)
     and (every edge: Edge {
-      total_faces(patches, edge)
+      total_plans(patches, edge)
         == Int(block.has_cell(edge.start) and needs_quad(edge, shape, grid))
     })
     and every cell: Index {
@@ -21,8 +21,8 @@ spec fn are_placed(patches: [Patch], grid: Grid) -> Bool {
   every patch in patches { are_in_their_cells(patch.vertices, grid) }
 }
 
-spec fn total_faces(patches: [Patch], edge: Edge) -> Int {
-  patches.sum(patch => faces_on(patch.faces, edge))
+spec fn total_plans(patches: [Patch], edge: Edge) -> Int {
+  patches.sum(patch => plans_on(patch.plans, edge))
 }
 
 spec fn total_vertices(patches: [Patch], cell: Index) -> Int {
@@ -74,7 +74,7 @@ proof fn totals_add_up(lists: [List<Patch>], pieces: [Block], shape: Shape, grid
 
   claim are_placed(flattened(lists), grid)
   claim every edge: Edge {
-    total_faces(flattened(lists), edge)
+    total_plans(flattened(lists), edge)
       == if needs_quad(edge, shape, grid) { pieces_with(pieces, edge.start) } else { 0 }
   }
 

@@ -1,4 +1,4 @@
-// Proves that joining the patches turns each face into one quad, around that face's edge.
+// Proves that joining the patches turns each plan into one quad, around that plan's edge.
 
 part of contour
 
@@ -16,24 +16,24 @@ spec fn are_entries(entries: Map<Index, Entry>, patches: [Patch]) -> Bool {
   }
 }
 
-spec fn match_faces(quads: [Quad], faces: [Face], vertices: [Vertex]) -> Bool {
-  quads.size == faces.size
-    and every i in 0..faces.size { is_around(quads[i], vertices, faces[i].edge) }
+spec fn match_plans(quads: [Quad], plans: [QuadPlan], vertices: [Vertex]) -> Bool {
+  quads.size == plans.size
+    and every i in 0..plans.size { is_around(quads[i], vertices, plans[i].edge) }
 }
 
 spec fn are_quads_of(quads: [Quad], patches: [Patch], vertices: [Vertex]) -> Bool {
   are_around_edges(quads, vertices) and every edge: Edge {
-    quads_around(quads, vertices, edge) == total_faces(patches, edge)
+    quads_around(quads, vertices, edge) == total_plans(patches, edge)
   }
 }
 
-proof fn faces_are_interior(patches: [Patch], shape: Shape, grid: Grid) {
+proof fn plans_are_interior(patches: [Patch], shape: Shape, grid: Grid) {
   require cover(patches, shape, grid, grid.whole())
 
   claim every patch in patches {
-    every face in patch.faces { has_four_cells(face.edge) }
+    every plan in patch.plans { has_four_cells(plan.edge) }
   } by {
-    prove total_faces(patches, face.edge) > 0
+    prove total_plans(patches, plan.edge) > 0
   }
 }
 
@@ -50,7 +50,7 @@ proof fn vertices_add_up(patches: [Patch], grid: Grid) {
 
 proof fn quads_add_up(lists: [List<Quad>], patches: [Patch], vertices: [Vertex]) {
   require lists.size == patches.size
-  require every i in 0..lists.size { match_faces(lists[i], patches[i].faces, vertices) }
+  require every i in 0..lists.size { match_plans(lists[i], patches[i].plans, vertices) }
   decreases lists.size
 
   claim are_quads_of(lists.flat_map(list => list), patches, vertices)
@@ -59,21 +59,21 @@ proof fn quads_add_up(lists: [List<Quad>], patches: [Patch], vertices: [Vertex])
 
   last = lists.size - 1
   quads_add_up(lists[..last], patches[..last], vertices)
-  quads_count_as_faces(lists[last], patches[last].faces, vertices)
+  quads_count_as_plans(lists[last], patches[last].plans, vertices)
 }
 
-proof fn quads_count_as_faces(quads: [Quad], faces: [Face], vertices: [Vertex]) {
-  require match_faces(quads, faces, vertices)
+proof fn quads_count_as_plans(quads: [Quad], plans: [QuadPlan], vertices: [Vertex]) {
+  require match_plans(quads, plans, vertices)
   decreases quads.size
 
   claim are_around_edges(quads, vertices)
-  claim every edge: Edge { quads_around(quads, vertices, edge) == faces_on(faces, edge) }
+  claim every edge: Edge { quads_around(quads, vertices, edge) == plans_on(plans, edge) }
 
   if quads.size == 0 { return }
 
   last = quads.size - 1
-  quads_count_as_faces(quads[..last], faces[..last], vertices)
-  quad_has_one_edge(quads[last], vertices, faces[last].edge)
+  quads_count_as_plans(quads[..last], plans[..last], vertices)
+  quad_has_one_edge(quads[last], vertices, plans[last].edge)
 }
 
 proof fn quad_has_one_edge(quad: Quad, vertices: [Vertex], own: Edge) {

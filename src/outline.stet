@@ -42,20 +42,20 @@ pub BadOutline is Shown {
 
 pub fn to_extrude(outline: Outline) -> Profile {
   profile = Profile(checked_loops(outline, is_revolved: false), is_revolved: false)
-  check_sides_off_axis(profile.sides)
+  check_segments_off_axis(profile.segments)
   profile
 }
 
 pub fn to_revolve(outline: Outline, tolerance: F64) -> Profile {
   snapped = snapped_to_axis(outline, tolerance)
   profile = to_revolve_exactly(snapped)
-  if snapped != outline { check_sides_as_drawn(outline, tolerance) }
+  if snapped != outline { check_segments_as_drawn(outline, tolerance) }
   profile
 }
 
 pub fn to_revolve_exactly(outline: Outline) -> Profile {
   profile = Profile(checked_loops(outline, is_revolved: true), is_revolved: true)
-  check_sides_off_axis(profile.sides)
+  check_segments_off_axis(profile.segments)
   check_loops_leave_axis(profile.loops)
   check_poles(profile.loops)
   profile
@@ -139,8 +139,8 @@ fn has_three_points(corners: [Corner]) -> Bool {
 }
 
 // A side along the axis isn't a surface, so any other may touch or overlap it.
-fn check_sides_off_axis(sides: Chain) {
-  refuse_pair(sides, (a, b) => not a.is_on_axis and not b.is_on_axis and a.clashes_with(b))
+fn check_segments_off_axis(segments: Chain) {
+  refuse_pair(segments, (a, b) => not a.is_on_axis and not b.is_on_axis and a.clashes_with(b))
 }
 
 // A loop that's all on the axis has to double back, so two of its own sides are named.
@@ -179,7 +179,7 @@ fn check_poles(loops: [List<Corner>]) {
 }
 
 // Putting a point on the axis tilts its whole side, which could part two that were drawn to meet.
-fn check_sides_as_drawn(outline: Outline, tolerance: F64) {
+fn check_segments_as_drawn(outline: Outline, tolerance: F64) {
   loops = List.filled_by(outline.size, i => corners_of(outline[i], i))
   refuse_pair(
     Chain(loops, is_revolved: true),
@@ -187,8 +187,8 @@ fn check_sides_as_drawn(outline: Outline, tolerance: F64) {
   )
 }
 
-fn refuse_pair(sides: Chain, is_fault: fn(Segment, Segment) -> Bool) {
-  (first, second) = sides.find_pair(is_fault) else return
+fn refuse_pair(segments: Chain, is_fault: fn(Segment, Segment) -> Bool) {
+  (first, second) = segments.find_pair(is_fault) else return
   fail meeting(first.place, second.place)
 }
 

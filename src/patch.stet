@@ -12,18 +12,18 @@ import ./mesh { Vertex, are_in_their_cells }
 import ./rules { needs_quad, needs_vertex, vertices_in }
 import ./shape { Scratch, Shape }
 
-// A patch is at most this many cells along each side.
+// A patch is at most this many cells along each axis.
 internal const patch_size = 8
 
 // What becomes a quad: an interior edge whose ends differ in sign, and the material there.
-internal data Face { edge: Edge, material: Int }
+internal data QuadPlan { edge: Edge, material: Int }
 
 // A patch has the edges that start at its cells' lowest corners, so no edge is in two patches.
 // `places` says where in `vertices` each slot's vertex is, counting from 1.
 internal type Patch {
   internal readonly block: Block,
   internal readonly vertices: List<Vertex>,
-  internal readonly faces: List<Face>,
+  internal readonly plans: List<QuadPlan>,
   places: List<u16>,
 }
   claim are_places(@places, @vertices, @block)
@@ -50,12 +50,15 @@ internal fn Patch.find_vertex(self, cell: Index) -> Int? {
 }
 
 // A block's grid points are kept in flat tables, where a step along an axis moves by its stride.
-const side = patch_size + 1
-const strides = [1, side, side * side]
-const slots = side * side * side
+// A row has one more point than it has cells.
+const row_size = patch_size + 1
+const strides = [1, row_size, row_size * row_size]
+const slots = row_size * row_size * row_size
 
 fn slot_of(block: Block, point: Index) -> Int {
-  ((point[2] - block.low[2]) * side + point[1] - block.low[1]) * side + point[0] - block.low[0]
+  ((point[2] - block.low[2]) * row_size + point[1] - block.low[1]) * row_size
+    + point[0]
+    - block.low[0]
 }
 
 // A block that's cut short by the region has some slots to spare, whose points are outside it.
@@ -63,9 +66,9 @@ fn point_at(block: Block, slot: Size) -> Index {
   claim if slot < slots { has_slot(block, result) and slot_in(block, result) == slot }
 
   [
-    block.low[0] + slot % side,
-    block.low[1] + slot / side % side,
-    block.low[2] + slot / (side * side),
+    block.low[0] + slot % row_size,
+    block.low[1] + slot / row_size % row_size,
+    block.low[2] + slot / (row_size * row_size),
   ]
 }
 
@@ -73,7 +76,7 @@ fn point_at(block: Block, slot: Size) -> Index {
 type Crossings {
   found: List<Crossing> = [],
   places: [[u16; 3]; slots] = [[0; 3]; slots],
-  faces: List<Face> = [],
+  plans: List<QuadPlan> = [],
 }
 
 internal fn contour(shape: Shape, grid: Grid, block: Block) -> Patch {
@@ -81,7 +84,7 @@ internal fn contour(shape: Shape, grid: Grid, block: Block) -> Patch {
 
   claim are_in_their_cells(result.vertices, grid)
   claim every edge: Edge {
-    faces_on(result.faces, edge)
+    plans_on(result.plans, edge)
       == Int(block.has_cell(edge.start) and needs_quad(edge, shape, grid))
   }
 
@@ -115,7 +118,7 @@ internal fn contour(shape: Shape, grid: Grid, block: Block) -> Patch {
   }
 
   proof signs_decide(distances, shape, grid, block)
-  Patch { block, vertices, faces: take crossings.faces, places }
+  Patch { block, vertices, plans: take crossings.plans, places }
 }
 
 // Returns a point for each slot.
@@ -123,10 +126,10 @@ fn points_of(grid: Grid, block: Block) -> Points {
   claim are_points(result, grid, block, slots)
 
   var points = Points {}
-  for z in 0..side {
-    for y in 0..side {
-      for x in 0..side {
-        invariant are_points(points, grid, block, (z * side + y) * side + x)
+  for z in 0..row_size {
+    for y in 0..row_size {
+      for x in 0..row_size {
+        invariant are_points(points, grid, block, (z * row_size + y) * row_size + x)
 
         points.push(grid.point([block.low[0] + x, block.low[1] + y, block.low[2] + z]))
       }
@@ -161,7 +164,7 @@ fn find_crossings(shape: Shape, grid: Grid, block: Block, distances: [F64]) -> C
       crossings.places[slot][axis] = u16(crossings.found.size)
       if block.has_cell(start) and is_interior(start, axis) {
         edge = Edge { start, axis, starts_inside: near < 0.0 }
-        crossings.faces.push(Face { edge, material: found.material })
+        crossings.plans.push(QuadPlan { edge, material: found.material })
       }
     }
   }
@@ -192,7 +195,7 @@ fn find_crossing(
 
 // Sets `around` to the crossings on the twelve edges of the cell whose lowest corner is at `slot`.
 fn Crossings.gather(self, slot: Int, edit around: List<Crossing>) {
-  claim if 0 <= slot < slots - side * side - side - 1 {
+  claim if 0 <= slot < slots - row_size * row_size - row_size - 1 {
     around.is_empty() == has_no_crossings(@places, slot)
   }
 

@@ -1,9 +1,9 @@
-// Says what a patch's tables hold, and proves that their signs decide its faces and vertices.
+// Says what a patch's tables hold, and proves that their signs decide its plans and vertices.
 
 part of patch
 
-internal spec fn faces_on(faces: [Face], edge: Edge) -> Int {
-  faces.count(face => face.edge == edge)
+internal spec fn plans_on(plans: [QuadPlan], edge: Edge) -> Int {
+  plans.count(plan => plan.edge == edge)
 }
 
 internal spec fn is_patch(block: Block, grid: Grid) -> Bool {
@@ -11,13 +11,16 @@ internal spec fn is_patch(block: Block, grid: Grid) -> Bool {
 }
 
 internal spec fn has_slot(block: Block, at: Index) -> Bool {
-  0 <= at[0] - block.low[0] < side
-    and 0 <= at[1] - block.low[1] < side
-    and 0 <= at[2] - block.low[2] < side
+  0 <= at[0] - block.low[0] < row_size
+    and 0 <= at[1] - block.low[1] < row_size
+    and 0 <= at[2] - block.low[2] < row_size
 }
 
 spec fn slot_in(block: Block, at: Index) -> Int {
-  at[0] - block.low[0] + (at[1] - block.low[1]) * side + (at[2] - block.low[2]) * side * side
+  at[0]
+    - block.low[0]
+    + (at[1] - block.low[1]) * row_size
+    + (at[2] - block.low[2]) * row_size * row_size
 }
 
 spec fn are_places(places: [u16], vertices: [Vertex], block: Block) -> Bool {
@@ -55,7 +58,7 @@ spec fn is_crossed(distances: [F64], slot: Int, axis: Axis) -> Bool {
 
 // Whether the corners of the cell at a slot differ in sign.
 spec fn is_mixed(distances: [F64], slot: Int) -> Bool {
-  (first, y, z) = (is_inside(distances, slot), side, side * side)
+  (first, y, z) = (is_inside(distances, slot), row_size, row_size * row_size)
   is_inside(distances, slot + 1) != first
     or is_inside(distances, slot + y) != first
     or is_inside(distances, slot + y + 1) != first
@@ -65,7 +68,7 @@ spec fn is_mixed(distances: [F64], slot: Int) -> Bool {
     or is_inside(distances, slot + z + y + 1) != first
 }
 
-spec fn is_face(distances: [F64], block: Block, edge: Edge) -> Bool {
+spec fn needs_plan(distances: [F64], block: Block, edge: Edge) -> Bool {
   slot = slot_in(block, edge.start)
   block.has_cell(edge.start)
     and is_interior(edge.start, edge.axis)
@@ -76,8 +79,9 @@ spec fn is_face(distances: [F64], block: Block, edge: Edge) -> Bool {
 // Whether the first `count` edges have been looked at. There are three for each slot.
 spec fn Crossings.are_done(self, distances: [F64], block: Block, count: Int) -> Bool {
   are_marked(@places, distances, block, count) and every edge: Edge {
-    faces_on(@faces, edge)
-      == Int(is_face(distances, block, edge) and slot_in(block, edge.start) * 3 + edge.axis < count)
+    plans_on(@plans, edge) == Int(
+      needs_plan(distances, block, edge) and slot_in(block, edge.start) * 3 + edge.axis < count
+    )
   }
 }
 
@@ -93,15 +97,15 @@ spec fn are_marked(places: [[u16; 3]; slots], distances: [F64], block: Block, co
 }
 
 spec fn has_edge(block: Block, slot: Int, axis: Axis) -> Bool {
-  block.low[0] + slot % side + Int(axis == 0) <= block.high[0]
-    and block.low[1] + slot / side % side + Int(axis == 1) <= block.high[1]
-    and block.low[2] + slot / (side * side) + Int(axis == 2) <= block.high[2]
+  block.low[0] + slot % row_size + Int(axis == 0) <= block.high[0]
+    and block.low[1] + slot / row_size % row_size + Int(axis == 1) <= block.high[1]
+    and block.low[2] + slot / (row_size * row_size) + Int(axis == 2) <= block.high[2]
 }
 
 spec fn has_no_crossings(places: [[u16; 3]; slots], slot: Int) -> Bool {
-  require 0 <= slot < slots - side * side - side - 1
+  require 0 <= slot < slots - row_size * row_size - row_size - 1
 
-  (x, y, z) = (1, side, side * side)
+  (x, y, z) = (1, row_size, row_size * row_size)
   places[slot][0] == 0
     and places[slot + y][0] == 0
     and places[slot + z][0] == 0
@@ -132,7 +136,7 @@ proof fn signs_decide(distances: [F64], shape: Shape, grid: Grid, block: Block) 
   require is_patch(block, grid), are_signs(distances, shape, grid, block)
 
   claim every edge: Edge {
-    is_face(distances, block, edge)
+    needs_plan(distances, block, edge)
       == (block.has_cell(edge.start) and needs_quad(edge, shape, grid))
   }
 

@@ -174,7 +174,7 @@ fn wall_of(profile: Profile, x: Span, y: Span, shift: Vec2, level: Level) -> Fac
   // The surface is at most this far from the side that gives it, inward or outward. So a side
   // that's further than this from the region doesn't matter, however vast it is.
   margin = max(-level.low, level.high) + level.blur
-  blur = profile.sides.greatest(
+  blur = profile.segments.greatest(
     segment => segment_blur(segment, rect, shift, margin),
     box => box_blur(box, rect, shift, margin),
     best: 0.0,

@@ -1,4 +1,5 @@
-// One straight side of an outline.
+// One straight side of an outline. Users know it as a side, but in the code it's always named a
+// segment, since a `Side` is one of a region's walls.
 
 part segment_proofs
 

@@ -65,9 +65,10 @@ pub fn Recipe.distance(self, p: Vec) -> F64 {
     :moved(inner, offset) => inner.distance(p - offset)
     :rotated(inner, axis, degrees) => inner.distance(turned(p, axis, -degrees))
     :scaled(inner, factor) => inner.distance(p / factor) * factor
-    :repeated(inner, count, offset) => least(along(p, count, offset).map(q => inner.distance(q)))
+    :repeated(inner, count, offset) =>
+      least(seen_from_row(p, count, offset).map(q => inner.distance(q)))
     :repeated_around(inner, count, axis) =>
-      least(around(p, count, axis).map(q => inner.distance(q)))
+      least(seen_from_ring(p, count, axis).map(q => inner.distance(q)))
     :with_material(inner, _) => inner.distance(p)
   }
 }
@@ -120,9 +121,9 @@ pub fn Recipe.materials(self, p: Vec, slack: F64) -> List<Int> {
     :rotated(inner, axis, degrees) => inner.materials(turned(p, axis, -degrees), slack)
     :scaled(inner, factor) => inner.materials(p / factor, slack / factor)
     :repeated(inner, count, offset) =>
-      nearest(along(p, count, offset).map(q => inner.seen(q, 1.0, slack)), slack)
+      nearest(seen_from_row(p, count, offset).map(q => inner.seen(q, 1.0, slack)), slack)
     :repeated_around(inner, count, axis) =>
-      nearest(around(p, count, axis).map(q => inner.seen(q, 1.0, slack)), slack)
+      nearest(seen_from_ring(p, count, axis).map(q => inner.seen(q, 1.0, slack)), slack)
     :with_material(_, material) => [material]
   }
 }
@@ -173,11 +174,11 @@ fn rounded_min(a: F64, b: F64, radius: F64) -> F64 {
 fn least(distances: [F64]) -> F64 { distances.min() else panic("there's at least one copy") }
 
 // These two return where a point is, as each copy sees it.
-fn along(p: Vec, count: Int, offset: Vec) -> List<Vec> {
+fn seen_from_row(p: Vec, count: Int, offset: Vec) -> List<Vec> {
   List.filled_by(count, i => p - offset * F64(i))
 }
 
-fn around(p: Vec, count: Int, axis: Vec) -> List<Vec> {
+fn seen_from_ring(p: Vec, count: Int, axis: Vec) -> List<Vec> {
   List.filled_by(count, i => turned(p, axis, -360.0 * F64(i) / F64(count)))
 }
 
