@@ -1,6 +1,10 @@
+// Checks the solids that `revolve` makes, including those with sides along the axis.
+
+import math { pi }
 import random
 import sdfmesh {
-  BadOutline, CutOff, OutOfRange, Place, Region, Shape, box, cylinder, extrude, mesh, revolve, vec,
+  BadOutline, CutOff, OutOfRange, Outline, Region, Shape, box, cylinder, extrude, mesh, revolve,
+  vec, vec2,
 }
 import ./drawings { any_section, distance_to_revolution, drawn, rectangle }
 import ./generated { any_point, cube }
@@ -69,12 +73,6 @@ test "a countersunk hole has the cutter's material" {
   }
 }
 
-test "an outline that crosses the axis can be extruded, but not revolved" {
-  wedge = drawn([(-1.0, 0.0), (1.0, 0.0), (0.0, 1.0)])
-  expect extrude([wedge], 1.0).distance(vec(0.0, 0.25, 0.0)) == -0.25
-  expect revolve([wedge]) fails BadOutline.negative_radius(Place { loop_index: 0, index: 0 })
-}
-
 test "a coordinate can't be scaled out of range" {
   expect cone().scaled(1e15).scaled(1e15) fails OutOfRange { .. }
 }
@@ -82,4 +80,36 @@ test "a coordinate can't be scaled out of range" {
 test "a point with a NaN in it has no distance" {
   point = each(vec(F64.nan(), 0.0, 0.0), vec(0.0, 0.0, F64.nan()))
   expect each(cone(), extrude([rectangle(0.0, 0.0, 1.0, 1.0)], 1.0)).distance(point).is_nan()
+}
+
+test "a thin tip leaves a cone" {
+  cone = revolve([drawn([(0.0, 0.0), (3.0, 0.0), (1e-13, 4.0), (0.0, 5.0)])])
+  (z, expected) = each((2.0, -1.2), (4.5, 0.5), (5.0, 1.0))
+  expect cone.distance(vec(0.0, 0.0, z)).is_near(expected, 1e-12)
+
+  plain = revolve([drawn([(0.0, 0.0), (3.0, 0.0), (0.0, 4.0)])])
+  expect mesh(cone, cube(4.5), 0.5) == mesh(plain, cube(4.5), 0.5)
+}
+
+test "a computed teardrop is solid" {
+  angles = List.filled_by(401, i => pi * F64(i) / 400.0)
+  drop = revolve([angles.map(a => vec2(a.sin() * (a / 2.0).sin().powi(5), a.cos()))])
+  expect drop.distance(vec(0.0, 0.0, 0.0)).is_near(-0.162630776151645, 1e-12)
+}
+
+test "a loop within a loop may be a cavity on the axis, but can't be extruded" {
+  loops: Outline = [rectangle(0.0, -2.0, 2.0, 2.0), rectangle(0.0, -1.0, 1.0, 1.0)]
+  expect revolve(loops).distance(vec(0.0, 0.0, 0.0)) == 1.0
+  expect revolve(loops).distance(vec(0.0, 0.0, 1.5)) == -0.5
+  expect extrude(loops, 1.0) fails BadOutline.sides_meet(_, _)
+}
+
+test "so may a loop that goes around twice, by way of the axis" {
+  coil = revolve([drawn([(0.0, 7.0), (0.0, 4.0), (4.0, 6.0), (0.0, 8.0), (0.0, 6.0), (1.0, 5.0)])])
+  expect coil.distance(vec(0.3, 0.0, 6.0)) > 0.0 and coil.distance(vec(2.0, 0.0, 6.0)) < 0.0
+}
+
+test "a notch may reach the axis" {
+  notched = drawn([(0.0, 0.0), (2.0, 0.0), (0.0, 1.0), (2.0, 2.0), (0.0, 2.0)])
+  expect revolve([notched]).distance(vec(0.0, 0.0, 0.25)) == -0.25
 }

@@ -1,6 +1,11 @@
+// Checks how `revolve` puts points on the axis if they're within its tolerance.
+
 import math { pi }
 import random { Rng }
 import sdfmesh { BadOutline, OutOfRange, Outline, Place, extrude, mesh, revolve, vec, vec2 }
+import ./dots {
+  any_dotted_section, are_at_fault, faults_of, from_dots, meet_beyond, revolved_faults,
+}
 import ./drawings { any_section, distance_to_revolution, drawn, mended, rectangle }
 import ./generated { any_point, cube }
 import ./measuring { volume }
@@ -194,4 +199,35 @@ test "an outline gives the solid or the refusal that it would if it were mended 
 
   (ours, theirs) = (mesh(part, cube(2.0), 0.25), mesh(by_hand, cube(2.0), 0.25))
   expect ours.vertices == theirs.vertices and ours.quads == theirs.quads
+}
+
+test "a spire ends where it comes within the tolerance" {
+  slope = List.filled_by(21, i => vec2(3.0 * (1.0 - F64(i) / 20.0).powi(2), F64(i) / 2.0))
+  spire = revolve([drawn([(0.0, 0.0)]) + slope], tolerance: 0.01)
+  expect spire.distance(vec(0.0, 0.0, 1.0)).is_near(-1.0, 1e-12)
+  expect spire.distance(vec(0.0, 0.0, 10.0)).is_near(0.5, 1e-12)
+}
+
+test "with a tolerance, it's refused just for a fault that's left or was drawn beyond it" (
+  seed: u32,
+) {
+  var rng = random.new(seed)
+  for _ in 0..100 {
+    limit = rng.between(1, 3)
+    loops = any_dotted_section(edit rng).map(dots => dots.map(((x, y)) => {
+      if x == 0 { (-rng.below(limit + 1), y) } else { (x, y) }
+    }))
+
+    moved = loops.map(dots => dots.map(((x, y)) => (if x <= limit { 0 } else { x }, y)))
+    faults = revolved_faults(moved)
+      + faults_of(loops, (a, b) => are_at_fault(a, b) and meet_beyond(a, b, limit))
+
+    scale = 2.0.powi(rng.between(-900, 60))
+    _ = revolve(from_dots(loops, scale), F64(limit) * scale) catch BadOutline(fault) {
+      expect faults.has(fault)
+      continue
+    }
+
+    expect faults.is_empty()
+  }
 }
