@@ -1,6 +1,6 @@
 import random
 import vectors { vec3 }
-import /sdfmesh { box, cylinder, sphere, torus }
+import /sdfmesh { sphere }
 import /tests/generated { any_point, any_shape }
 
 fn Shape.sample_at(self, point: Vec) -> Sample {
@@ -26,39 +26,10 @@ test "the gradient is the rate at which the distance changes" (seed: u32) {
 
 // A true distance leads to the surface, where an estimate stops short of it. Only a shape with
 // nothing left has no surface to lead to.
-fn Shape.has_true_distance_at(self, point: Vec) -> Bool {
-  sample = @sample_at(point)
+pub fn has_true_distance_at(shape: Shape, point: Vec) -> Bool {
+  sample = shape.sample_at(point)
   sample.distance == F64.infinity()
-    or @distance(point - sample.gradient * sample.distance).abs() <= 1e-12
-}
-
-test "each step of a run acts on the solid that the last one left, and leaves true distances" (
-  seed: u32,
-) {
-  var rng = random.new(seed)
-  size = any_point(edit rng, 0.9) + 1.0
-  ring = torus(9.0, size.x).moved(vec3(9.0, 0.0, 0.0))
-  var shape = each(sphere(size.x), box(size * 2.0), cylinder(size.x, size.y * 2.0), ring)
-  for _ in 0..6 {
-    (amount, thickness) = (rng.float() * 1.6 - 0.9, 0.01 + rng.float())
-    (grown, hollow) = (shape.grown(amount), shape.shell(thickness))
-    for _ in 0..30 {
-      point = any_point(edit rng, 2.0)
-      before = shape.distance(point)
-      expect (grown.distance(point) < 0.0) == (before < amount)
-      expect (hollow.distance(point) < 0.0) == (-thickness < before < 0.0)
-      expect grown.has_true_distance_at(point) and hollow.has_true_distance_at(point)
-    }
-
-    shape = match rng.below(6) {
-      0 => grown.moved(any_point(edit rng, 0.5))
-      1 => grown.rotated(any_point(edit rng, 1.0), rng.float() * 360.0)
-      2 => grown.scaled(0.8 + 0.4 * rng.float())
-      3 => grown.with_material(7)
-      4 => grown.shell(99.0)
-      else => grown
-    }
-  }
+    or shape.distance(point - sample.gradient * sample.distance).abs() <= 1e-12
 }
 
 // A region of any size from a few rounding errors up, with its corners and some points inside it.

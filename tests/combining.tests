@@ -23,17 +23,6 @@ test "a blend is a circular fillet, and leaves the rest alone" {
   expect floor.union(wall, blend: 5.0).distance(vec(5.5, 0.125, 0.0)) == 0.125
 }
 
-test "a shell keeps the outer surface, and has its wall inside" {
-  ball = sphere(4.0).shell(1.0)
-  distances = [0.0, 3.0, 3.5, 4.0, 6.0].map(x => ball.distance(vec(x, 0.0, 0.0)))
-  expect distances == [3.0, 0.0, -0.5, 0.0, 2.0]
-}
-
-test "growing a box rounds its edges" {
-  expect box(vec(2.0, 2.0, 2.0)).grown(5.0).distance(vec(4.0, 5.0, 0.0)) == 0.0
-  expect sphere(3.0).grown(-1.0).distance(vec(2.0, 0.0, 0.0)) == 0.0
-}
-
 test "scaling takes blends and shells along" {
   shape = sphere(1.0).union(box(vec(3.0, 1.0, 1.0)), blend: 0.5).grown(0.125).shell(0.25)
   point = vec(each(0.0, 0.75, 1.0, 2.0), 0.625, 0.25)
@@ -86,15 +75,12 @@ test "a shape of many parts is quick to build, by any mix of combinations in eit
   expect shape.distance(vec(0.0, 0.0, 0.0)) == expected
 }
 
-test "a bad blend, thickness, amount or count is refused" {
+test "a bad blend, offset or count is refused" {
   ball = sphere(1.0)
   bad = each(-1e31, F64.nan(), F64.infinity())
   expect ball.union(ball, bad) fails OutOfRange { .. }
   expect ball.intersection(ball, bad) fails OutOfRange { .. }
   expect ball.difference(ball, -1.0) fails OutOfRange { .. }
-  expect ball.shell(bad) fails OutOfRange { .. }
-  expect ball.shell(0.0) fails OutOfRange { .. }
-  expect ball.grown(bad) fails OutOfRange { .. }
   expect ball.repeated(2, vec(bad, 0.0, 0.0)) fails OutOfRange { .. }
   expect ball.repeated(0, vec(1.0, 0.0, 0.0)) fails OutOfRange { .. }
   expect ball.repeated_around(-3, vec(1.0, 0.0, 0.0)) fails OutOfRange { .. }

@@ -1,6 +1,10 @@
+// Checks growing, shrinking and shelling.
+
+import random
 import sdfmesh { OutOfRange, Shape, box, cylinder, extrude, mesh, mesh_clipped, sphere, torus, vec }
+import /src/shape as shapes { has_true_distance_at }
 import ./drawings { rectangle }
-import ./generated { cube }
+import ./generated { any_point, cube }
 import ./measuring { volume }
 
 const origin = vec(0.0, 0.0, 0.0)
@@ -8,6 +12,17 @@ const corner = vec(1.0, 1.0, 1.0)
 
 fn has_volume(shape: Shape, expected: F64) -> Bool {
   volume(mesh(shape, cube(2.0), 0.05)).is_near(expected, 0.005 * expected)
+}
+
+test "growing a box rounds its edges" {
+  expect box(vec(2.0, 2.0, 2.0)).grown(5.0).distance(vec(4.0, 5.0, 0.0)) == 0.0
+  expect sphere(3.0).grown(-1.0).distance(vec(2.0, 0.0, 0.0)) == 0.0
+}
+
+test "a shell keeps the outer surface, and has its wall inside" {
+  ball = sphere(4.0).shell(1.0)
+  distances = [0.0, 3.0, 3.5, 4.0, 6.0].map(x => ball.distance(vec(x, 0.0, 0.0)))
+  expect distances == [3.0, 0.0, -0.5, 0.0, 2.0]
 }
 
 test "a cube that's shrunk and grown back is rounded, whatever is done in between" {
@@ -111,4 +126,41 @@ test "if scaling takes a plain solid and a grown one out of range, the grown one
 
 test "the limit on growing is for each amount, and not for their sum" {
   expect sphere(1.0).grown(1e30).grown(1e30).distance(origin) == -2e30
+}
+
+test "a bad thickness or amount is refused" {
+  ball = sphere(1.0)
+  bad = each(-1e31, F64.nan(), F64.infinity())
+  expect ball.shell(bad) fails OutOfRange { .. }
+  expect ball.shell(0.0) fails OutOfRange { .. }
+  expect ball.grown(bad) fails OutOfRange { .. }
+}
+
+test "each step of a run acts on the solid that the last one left, and leaves true distances" (
+  seed: u32,
+) {
+  var rng = random.new(seed)
+  size = any_point(edit rng, 0.9) + 1.0
+  ring = torus(9.0, size.x).moved(vec(9.0, 0.0, 0.0))
+  var shape = each(sphere(size.x), box(size * 2.0), cylinder(size.x, size.y * 2.0), ring)
+  for _ in 0..6 {
+    (amount, thickness) = (rng.float() * 1.6 - 0.9, 0.01 + rng.float())
+    (grown, hollow) = (shape.grown(amount), shape.shell(thickness))
+    for _ in 0..30 {
+      point = any_point(edit rng, 2.0)
+      before = shape.distance(point)
+      expect (grown.distance(point) < 0.0) == (before < amount)
+      expect (hollow.distance(point) < 0.0) == (-thickness < before < 0.0)
+      expect has_true_distance_at(grown, point) and has_true_distance_at(hollow, point)
+    }
+
+    shape = match rng.below(6) {
+      0 => grown.moved(any_point(edit rng, 0.5))
+      1 => grown.rotated(any_point(edit rng, 1.0), rng.float() * 360.0)
+      2 => grown.scaled(0.8 + 0.4 * rng.float())
+      3 => grown.with_material(7)
+      4 => grown.shell(99.0)
+      else => grown
+    }
+  }
 }
