@@ -32,14 +32,14 @@ test "an edge that runs along one face finds the face that it crosses" {
   expect crossing.point.x.is_near(0.3, 1e-6) and crossing.normal == vec3(1.0, 0.0, 0.0)
 }
 
-test "so does one whose face is tilted by a rounding error" {
+test "an edge along a face that rounding has tilted finds the face that it crosses" {
   floor = box(vec3(8.0, 2.0, 8.0)).moved(vec3(0.0, -1.0, 0.0))
   tilted = floor.rotated(vec3(0.0, 0.0, 1.0), each(1e-15, -1e-15))
   crossing = between(tilted.union(box(vec3(0.6, 4.0, 4.0))), Vec.zero(), 0, 0.0, 1.0)
   expect crossing.point.x.is_near(0.3, 1e-6) and crossing.normal == vec3(1.0, 0.0, 0.0)
 }
 
-test "and so does one that runs just inside a face, and then just outside another" {
+test "an edge just inside one face, then just outside another, finds the face that it crosses" {
   floor = box(vec3(8.0, 2.0, 8.0)).moved(vec3(0.0, -1.0, 0.0))
   post = box(vec3(0.6, 4.0, 4.0)).with_material(7)
   crossing = between(floor.union(post), vec3(0.0, 1e-12, 2.0 - 1e-12), 0, 0.0, 1.0)

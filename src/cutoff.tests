@@ -32,7 +32,7 @@ test "an upright outline that touches its region is cleared in a few blocks" {
   expect not is_cut(shape, grid, shape.reach(), each(Side.all), 1000)
 }
 
-test "so are the teeth of a rack, and the ends of a revolved one" {
+test "teeth that touch their region are cleared in a few blocks, extruded or revolved" {
   var teeth = drawn([(10.0, 0.0), (0.0, 0.0)])
   for i in 0..=100 { teeth.push(vec2(F64(i) / 10.0, 1.0 + F64(i % 2))) }
 

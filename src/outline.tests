@@ -60,7 +60,7 @@ test "a gap of 1e-12 is a gap, and a crossing of 1e-12 is a crossing" (seed: u32
   expect (refusal([turned]) is none) == (gap > 0.0)
 }
 
-test "a circle whose last point misses its first by a rounding error is fine" {
+test "a circle of 100 sides from 0 to 360 degrees is fine, though its ends miss by rounding" {
   angles = List.filled_by(101, i => (3.6 * F64(i)).to_radians())
   expect refusal([angles.map(angle => vec2(angle.cos(), angle.sin()))]) is none
 }

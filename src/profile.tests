@@ -29,7 +29,7 @@ test "an outline has the distances of a plain model" (seed: u32, is_aligned: Boo
   }
 }
 
-test "so does one with many points and many holes" {
+test "an outline with many points and many holes has the distances of a plain model" {
   var rng = random.new(1), drawing: Outline = [star(1000, _ => 1.0 + 0.4 * rng.float())]
   for i in 0..100 {
     center = vec2(F64(i % 10) - 4.5, F64(i / 10) - 4.5) * 0.125
@@ -120,7 +120,7 @@ test "a rectangle that only touches the sides has one sign" {
   expect profile.span(Rect { low: vec2(0.0, 0.0), high: vec2(4.0, 1.0) }).high == 0.0
 }
 
-test "so does one that's beside a tilted side, within its box" {
+test "a rectangle that's beside a tilted side, within its box, has one sign" {
   profile = to_extrude([[vec2(0.0, 0.0), vec2(9.0, 0.0), vec2(each(0.0, 9.0), 9.0)]])
   expect profile.span(Rect { low: vec2(4.0, 6.0), high: vec2(5.0, 9.0) }).low > 0.0
   expect profile.span(Rect { low: vec2(4.0, 1.0), high: vec2(5.0, 3.0) }).high < 0.0

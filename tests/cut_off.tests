@@ -21,7 +21,7 @@ test "a part that's wholly outside the region is reported, however far away" {
   expect mesh(sphere(0.5).union(moon), cube(1.0), 0.25) fails CutOff { sides: [:low_y] }
 }
 
-test "so is one that's too far away for the grid's planes to be told apart" {
+test "a part is reported even where the grid's planes are too far away to be told apart" {
   start = each(1e13, 1e14, 1e15, 1e16, 1e17, 1e18)
   for i in 0..50 {
     moon = sphere(0.5).moved(vec(start * (1.0 + F64(i) * 0.00137), 0.0, 0.0))
@@ -52,7 +52,7 @@ test "a shape that just touches the region's faces isn't cut off" {
   expect is_closed(mesh(sphere(1.0), cube(1.0), 0.25))
 }
 
-test "nor is a ring of posts that's just as tall as the region" {
+test "a ring of posts that's just as tall as the region isn't cut off" {
   post = cylinder(0.2, 2.0).moved(vec(0.6, 0.0, 0.0))
   expect is_closed(mesh(post.repeated_around(8, vec(0.0, 0.0, 1.0)), cube(1.0), 0.125))
 }
@@ -86,7 +86,7 @@ test "a vast cutter isn't a cut, even if what it cuts is tilted" {
   expect is_closed(mesh(shape, cube(1.0), 0.25))
 }
 
-test "nor is what's left where two vast, tilted rods cross" {
+test "what's left where two vast, tilted rods cross isn't cut off" {
   rod = cylinder(0.5, each(1e6, 1e14, 1e30)).rotated(vec(1.0, 2.0, 3.0), 40.0)
   expect is_closed(mesh(rod.intersection(rod.rotated(vec(1.0, 0.0, 0.0), 90.0)), cube(2.0), 0.1))
 }

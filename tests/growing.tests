@@ -40,7 +40,7 @@ test "a cube that's shrunk and grown back is rounded, whatever is done in betwee
   expect rounded.shell(0.25).distance(corner * 0.5).is_near(0.25, 1e-12)
 }
 
-test "so is a cylinder, which is a capsule if it's shrunk by its whole radius" {
+test "a cylinder that's shrunk and grown back is rounded, and by its whole radius is a capsule" {
   set_time_limit(120s)
   expect has_volume(cylinder(1.0, 2.0).grown(-0.5).grown(0.5), 5.68)
   expect has_volume(cylinder(1.0, 3.0).grown(-1.0).grown(1.0), 7.33)

@@ -100,7 +100,7 @@ fn any_steps(edit rng: Rng, center: Vec, cell_size: F64) -> Outline {
   )
 }
 
-test "so has an extruded outline with upright sides, at its inner corners too" (seed: u32) {
+test "an extruded outline with upright sides has all its triangles on the surface" (seed: u32) {
   set_time_limit(120s)
   var rng = random.new(seed)
   cell_size = rng.choice([0.1, 0.05, 0.3, 0.7, 0.25]) else panic("there are sizes")

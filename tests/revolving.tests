@@ -37,7 +37,7 @@ test "a revolved rectangle is a cylinder, however many sides lie along the axis"
   }
 }
 
-test "its shell has no tube along the axis, and it may touch its region" {
+test "a revolved rectangle may touch its region, and its shell has no tube along the axis" {
   can = revolve([rectangle(0.0, -1.0, 2.0, 1.0)])
   expect mesh(can.shell(0.5), cube(3.0), 0.25).quads.size == 1292
   expect mesh(cylinder(2.0, 2.0).shell(0.5), cube(3.0), 0.25).quads.size == 1292
@@ -104,7 +104,7 @@ test "a loop within a loop may be a cavity on the axis, but can't be extruded" {
   expect extrude(loops, 1.0) fails BadOutline.sides_meet(_, _)
 }
 
-test "so may a loop that goes around twice, by way of the axis" {
+test "a loop that goes around twice, by way of the axis, leaves a cavity" {
   coil = revolve([drawn([(0.0, 7.0), (0.0, 4.0), (4.0, 6.0), (0.0, 8.0), (0.0, 6.0), (1.0, 5.0)])])
   expect coil.distance(vec(0.3, 0.0, 6.0)) > 0.0 and coil.distance(vec(2.0, 0.0, 6.0)) < 0.0
 }

@@ -144,7 +144,7 @@ test "with no tolerance given, a pinhole is closed and a fine bore is kept" {
 
 test "extruding moves nothing" { expect extrude(tube(1e-13), 2.0).distance(origin) == 1e-13 }
 
-test "the default is 1e-12 of the largest coordinate, of either sign and in any loop" {
+test "the default tolerance is 1e-12 of the largest coordinate, of either sign and in any loop" {
   far = each(
     rectangle(9.0, 0.0, 10.0, 1.0),
     rectangle(8.0, 9.0, 9.0, 10.0),
@@ -177,7 +177,7 @@ fn any_tracing(edit rng: Rng) -> (Outline, F64?) {
   (traced, tolerance)
 }
 
-test "an outline gives the solid or the refusal that it would if it were mended by hand" (
+test "a good outline whose points miss the axis gives what it would if it were mended by hand" (
   seed: u32,
 ) {
   set_time_limit(120s)
@@ -208,7 +208,7 @@ test "a spire ends where it comes within the tolerance" {
   expect spire.distance(vec(0.0, 0.0, 10.0)).is_near(0.5, 1e-12)
 }
 
-test "with a tolerance, it's refused just for a fault that's left or was drawn beyond it" (
+test "an outline is refused just for a fault that the tolerance leaves, or one drawn beyond it" (
   seed: u32,
 ) {
   var rng = random.new(seed)

@@ -28,14 +28,14 @@ test "a small shape in a grid of 10^27 cells takes no time" {
     == mesh(sphere(3.5), cube(5.0), 1.0).quads.size
 }
 
-test "nor does a tilted one in a region that's far longer than it's wide" {
+test "a tilted box in a region that's far longer than it's wide takes no time" {
   brick = box(vec(5.0, 5.0, 5.0)).rotated(vec(1.0, 2.0, 3.0), 40.0)
   long = Region { low: vec(-3.7e9, -1e6, -1e6), high: vec(1e10, 1e6, 1e6) }
   expect mesh(brick, long, 1.0).quads.size == mesh(brick, cube(5.0), 1.0).quads.size
 }
 
 // This fails by running out of time if the empty space isn't skipped.
-test "nor does any small shape, whatever the region's proportions" (seed: u32) {
+test "a small shape takes no time, whatever the region's proportions" (seed: u32) {
   var rng = random.new(seed)
   shape = any_shape(edit rng).rotated(any_point(edit rng, 1.0), rng.float() * 360.0)
   var sizes = [10.0.powi(rng.between(2, 10)), 10.0.powi(rng.between(4, 6)), 1e5]

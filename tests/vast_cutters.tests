@@ -42,7 +42,7 @@ test "a vast slab and a long drill work" {
   expect leaves(cylinder(0.5, 1e30), 2.721)
 }
 
-test "so do ones that are drawn, spun, slid or rounded" {
+test "a vast slab that's drawn, spun, slid or rounded works, and so does a revolved drill" {
   slab = each(
     extrude([rectangle(-1e30, -1e30, 1e30, 0.0)], 1e30).rotated(east, 90.0),
     revolve([rectangle(0.0, -1e30, 1e30, 0.0)]),
@@ -177,7 +177,7 @@ test "a cutter of any size, made in any way, gives the right mesh or a refusal" 
   expect (volume(part) / scale.powi(3)).is_near(volume(mesh(right, cube(1.37), 0.25)), 0.01)
 }
 
-test "so does a long drill that's slid along itself, and it's only refused if it was tilted" (
+test "a long drill that's slid along itself cuts right, or is refused if it was tilted" (
   seed: u32,
 ) {
   set_time_limit(120s)
