@@ -1,6 +1,7 @@
 import random { Rng }
 import vectors { vec2 }
-import /tests/drawings { any_outline, bracket, distance_to_outline, rectangle, star }
+import /test/helpers { star }
+import /tests/drawings { any_outline, bracket, distance_to_outline, rectangle }
 import ./outline { Outline, to_extrude }
 
 // Half of the coordinates are multiples of an eighth, so that points are level with corners or on

@@ -3,30 +3,12 @@
 import math { pi }
 import random
 import sdfmesh { Grid, Index, Mesh, Region, Shape, box, cylinder, sphere, torus, vec }
+import ./helpers { check, mesh_within, report, timed, volume }
 
-data Wrong { name: Text, what: Text }
-
-fn timed_mesh(name: Str, shape: Shape, reach: F64, cell_size: F64) -> Mesh {
-  region = Region { low: vec(-reach, -reach, -reach), high: vec(reach, reach, reach) }
-  start = Clock.monotonic()
-  mesh = sdfmesh.mesh(shape, region, cell_size)
-  Console.print("{name}: {mesh.quads.size} quads in {(Clock.monotonic() - start).ms()} ms")
+fn reported_mesh(name: Str, shape: Shape, reach: F64, cell_size: F64) -> Mesh {
+  (mesh, time) = timed(() => mesh_within(shape, vec(reach, reach, reach), cell_size))
+  report(name, mesh, time)
   mesh
-}
-
-fn volume(mesh: Mesh) -> F64 {
-  var total = 0.0
-  for triangle in mesh.triangles() {
-    [a, b, c] = triangle.corners
-    (first, second) = (mesh.vertices[a].position, mesh.vertices[b].position)
-    total += first.cross(second).dot(mesh.vertices[c].position) / 6.0
-  }
-
-  total
-}
-
-fn check(name: Str, what: Str, holds: Bool) {
-  if not holds { fail Wrong { name, what } }
 }
 
 // Returns the inside and the outside end of each crossed interior edge, by visiting every point.
@@ -89,7 +71,7 @@ fn check_every_edge() {
 fn main() {
   check_every_edge()
 
-  ring = timed_mesh("a torus in 1000^3 cells", torus(0.7, 0.25), 1.0, 0.002)
+  ring = reported_mesh("a torus in 1000^3 cells", torus(0.7, 0.25), 1.0, 0.002)
   check("torus", "one handle", ring.vertices.size == ring.quads.size)
   check("torus", "volume", volume(ring).is_near(2.0 * pi * pi * 0.7 * 0.25 * 0.25, 1e-4))
 
@@ -98,7 +80,7 @@ fn main() {
     .repeated(30, vec(0.0, 1.0, 0.0))
     .repeated(30, vec(0.0, 0.0, 1.0))
 
-  balls = timed_mesh("27,000 balls", lattice, 30.0, 0.13)
+  balls = reported_mesh("27,000 balls", lattice, 30.0, 0.13)
   check("balls", "count", balls.vertices.size == balls.quads.size + 2 * 27_000)
 
   var rng = random.new(1), cloud = sphere(0.03)
@@ -107,6 +89,6 @@ fn main() {
     cloud = cloud.union(sphere(0.03).moved(place), blend: 0.03)
   }
 
-  blobs = timed_mesh("5,000 blended balls", cloud, 1.0, 0.008)
+  blobs = reported_mesh("5,000 blended balls", cloud, 1.0, 0.008)
   check("blobs", "volume", volume(blobs) > 5000.0 * 4.0 / 3.0 * pi * 0.03 * 0.03 * 0.03)
 }

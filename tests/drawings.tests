@@ -4,6 +4,7 @@
 import math { tau }
 import random { Rng }
 import vectors { Vec2, Vec3, vec2 }
+import /test/helpers { star }
 
 pub type Loop = List<Vec2<F64>>
 
@@ -15,14 +16,6 @@ pub fn bracket() -> Loop {
 
 pub fn rectangle(left: F64, bottom: F64, right: F64, top: F64) -> Loop {
   drawn([(left, bottom), (right, bottom), (right, top), (left, top)])
-}
-
-// Returns points at equal angles around the origin.
-pub fn star(count: Int, radius_at: fn(F64) -> F64) -> Loop {
-  List.filled_by(count, i => {
-    angle = tau * F64(i) / F64(count)
-    vec2(angle.cos(), angle.sin()) * radius_at(angle)
-  })
 }
 
 // An outline that's within 1.25 of the origin on each axis. If it `is_aligned`, its coordinates are

@@ -1,5 +1,6 @@
 import sdfmesh { BadOutline, CutOff, OutOfRange, Region, Shape, extrude, mesh, vec }
-import ./drawings { bracket, drawn, rectangle, star }
+import /test/helpers { star }
+import ./drawings { bracket, drawn, rectangle }
 import ./generated { cube }
 import ./measuring { is_closed, volume }
 
