@@ -202,7 +202,8 @@ inline fn Form.distance(self, inset: F64, local: Vec) -> F64 {
   // Apart from a profile, every form is its own mirror image on each axis.
   p = local.abs()
   match self {
-    :sphere(radius) => length3(p.x, p.y, p.z) - radius
+    // Squaring loses the signs anyway, and it's quicker not to mirror the point.
+    :sphere(radius) => length3(local.x, local.y, local.z) - radius
     :box(size) => {
       faces = box_faces(p, size, inset)
       corner3(faces.x, faces.y, faces.z)

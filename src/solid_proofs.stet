@@ -21,7 +21,7 @@ proof fn form_has_distance(form: Form, inset: F64, local: Vec) {
 
   p = local.abs()
   match form {
-    :sphere(_) => length3_is_number(p.x, p.y, p.z)
+    :sphere(_) => length3_is_number(local.x, local.y, local.z)
     :box(size) => {
       faces = box_faces(p, size, inset)
       length3_is_number(max(faces.x, 0.0), max(faces.y, 0.0), max(faces.z, 0.0))
@@ -192,6 +192,8 @@ proof fn convex_form_keeps_order(form: Form, inset: F64, near: Vec, far: Vec) {
 
   (p, q) = (near.abs(), far.abs())
   if form is :sphere(radius) {
+    mirror_keeps_length(near)
+    mirror_keeps_length(far)
     length3_keeps_order(p.x, p.y, p.z, q.x, q.y, q.z)
     differences_keep_order(length3(p.x, p.y, p.z), length3(q.x, q.y, q.z), radius)
   }
@@ -205,6 +207,25 @@ proof fn convex_form_keeps_order(form: Form, inset: F64, near: Vec, far: Vec) {
     (big_wall, big_cap) = cylinder_faces(q, radius, height, inset)
     length2_keeps_order(p.x, p.y, q.x, q.y)
     corner2_keeps_order(wall, cap, big_wall, big_cap)
+  }
+}
+
+proof fn mirror_keeps_length(point: Vec) {
+  spec p = point.abs()
+
+  claim is_same(length3(point.x, point.y, point.z), length3(p.x, p.y, p.z))
+
+  mirror_keeps_square(point.x)
+  mirror_keeps_square(point.y)
+  mirror_keeps_square(point.z)
+}
+
+proof fn mirror_keeps_square(x: F64) {
+  claim is_same(x * x, x.abs() * x.abs())
+
+  if x < 0.0 {
+    prove x.abs() == -x
+    prove x * x == -x * -x
   }
 }
 
