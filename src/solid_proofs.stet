@@ -223,10 +223,7 @@ proof fn mirror_keeps_length(point: Vec) {
 proof fn mirror_keeps_square(x: F64) {
   claim is_same(x * x, x.abs() * x.abs())
 
-  if x < 0.0 {
-    prove x.abs() == -x
-    prove x * x == -x * -x
-  }
+  if x < 0.0 { prove x * x == -x * -x }
 }
 
 proof fn differences_keep_order(a: F64, big_a: F64, b: F64) {
